@@ -1,0 +1,90 @@
+// Recipes for the tests, and a writer of export files that shares no code with the reader.
+import crc
+import half { F16 }
+import sim
+import ./recipe { Additives, Field, Recipe, Segment }
+import ./units { Setpoint, Unit }
+
+pub fn set(value: F64, unit: Unit) -> Setpoint { Setpoint { value: F16.from_f64(value), unit } }
+
+// A recipe that keeps every rule.
+pub fn stoneware() -> Recipe {
+  Recipe {
+    segments: [
+      Segment {
+        ramp: set(5.0, :celsius_per_minute),
+        soak: set(600.0, :celsius),
+        hold: set(30.0, :minutes),
+      },
+      Segment {
+        ramp: set(4.5, :fahrenheit_per_minute),
+        soak: set(2232.0, :fahrenheit),
+        hold: set(900.0, :seconds),
+      },
+    ],
+    speeds: [set(120.0, :rpm), set(450.0, :rpm)],
+    additives: Additives {
+      deflocculant: set(0.25, :percent),
+      binder: set(2.0, :percent),
+      fiber: set(1.0, :percent),
+      pore_former: set(0.0, :percent),
+    },
+  }
+}
+
+pub fn changed(take recipe: Recipe, field: Field, step: Int, to: Setpoint?) -> Recipe {
+  match field {
+    :ramp => recipe.segments[step].ramp = to
+    :soak => recipe.segments[step].soak = to
+    :hold => recipe.segments[step].hold = to
+    :speed => recipe.speeds[step] = to
+    :deflocculant => recipe.additives.deflocculant = to
+    :binder => recipe.additives.binder = to
+    :fiber => recipe.additives.fiber = to
+    :pore_former => recipe.additives.pore_former = to
+  }
+
+  recipe
+}
+
+pub fn units_of(field: Field) -> List<Unit> {
+  Unit.all.filter(unit => unit.quantity == field.quantity)
+}
+
+// A recipe of any shape, whose fields are blank or hold any bits.
+pub fn any_recipe() -> Recipe {
+  var recipe = stoneware()
+  recipe.segments = List.filled(1 + Sim.below(4), recipe.segments[0])
+  recipe.speeds = List.filled(1 + Sim.below(4), recipe.speeds[0])
+  for field in Field.all {
+    for step in 0..recipe.steps(field.part) {
+      value = F16.from_bits(u16(Sim.below(0x1_0000)))
+      setpoint = Setpoint { value, unit: sim.one_of(units_of(field)) }
+      recipe = changed(recipe, field, step, if Sim.below(8) == 7 { none } else { setpoint })
+    }
+  }
+
+  recipe
+}
+
+pub fn export(recipe: Recipe) -> List<u8> {
+  var slots = List<Setpoint?>()
+  for segment in recipe.segments { slots.extend([segment.ramp, segment.soak, segment.hold]) }
+  slots.extend(recipe.speeds)
+  Additives { deflocculant, binder, fiber, pore_former } = recipe.additives
+  slots.extend([deflocculant, binder, fiber, pore_former])
+
+  var bytes = copy "PMRX".bytes
+  for number in [1, recipe.segments.size, recipe.speeds.size] { bytes.put_le16(u16(number)) }
+  for slot in slots {
+    bytes.push(if slot is some(setpoint) { u8(Int(setpoint.unit) + 1) } else { 0 })
+    bytes.put_le16(slot?.value.bits() else 0)
+  }
+
+  with_checksum(bytes)
+}
+
+pub fn with_checksum(take bytes: List<u8>) -> List<u8> {
+  bytes.put_le32(crc.crc32(0, bytes))
+  bytes
+}
