@@ -1,7 +1,8 @@
 import half { F16 }
+import sim
 import ./published
 import ./recipe { Field }
-import ./samples { changed, set, stoneware, units_of }
+import ./samples { any_recipe, changed, set, stoneware, units_of }
 import ./units { Setpoint, Unit }
 
 // The published numbers of the rules that a recipe breaks.
@@ -89,3 +90,13 @@ test "an earlier rule comes before an earlier step" {
   expect full_pass(published.rules, recipe)
     == [Violation { rule: 8, step: 1 }, Violation { rule: 10, step: 0 }]
 }
+
+test "the fast path stops at the full pass's first violation, wherever the rules start" (
+  _run: u16,
+) {
+  recipe = any_recipe()
+  rules = published.rules[Sim.below(published.rules.size)..]
+  expect first_violation(rules, recipe) == full_pass(rules, recipe).first()
+}
+
+expect first_violation(published.rules, stoneware()) is none

@@ -42,7 +42,7 @@ pub fn Recipe.steps(self, part: Part) -> Size {
 
 // An additive is the same at every step, so it ignores `step`.
 pub fn Recipe.setpoint(self, field: Field, step: Size) -> Setpoint? {
-  proved require field.part is :batch or step < @steps(field.part)
+  require field.part is :batch or step < @steps(field.part)
 
   match field {
     :ramp => @segments[step].ramp
@@ -58,7 +58,7 @@ pub fn Recipe.setpoint(self, field: Field, step: Size) -> Setpoint? {
 
 // Converts on demand, so a check that stops early doesn't pay for the fields that it never reaches.
 pub fn Recipe.reading(self, field: Field, step: Size) -> Reading {
-  proved require field.part is :batch or step < @steps(field.part)
+  require field.part is :batch or step < @steps(field.part)
 
   setpoint = @setpoint(field, step) else return :missing
   working = setpoint.to_working() else return :not_finite(setpoint)

@@ -28,7 +28,7 @@ pub fn Rule.part(self) -> Part {
 
 // A rule is never kept on the strength of a value that's missing, or that isn't a number.
 pub fn Rule.is_kept(self, recipe: Recipe, step: Size) -> Bool {
-  proved require step < recipe.steps(@part())
+  require step < recipe.steps(@part())
   claim if result {
     every field: Field {
       if @reads(field) { recipe.setpoint(field, step) is not none }
