@@ -1,0 +1,86 @@
+// Puts rules and violations into words.
+import ./check { Violation }
+import ./recipe { Field, Recipe }
+import ./rule { Interlock, Limit, Rule }
+import ./units { Working }
+
+must only panic explicitly
+
+// Enough for six digits of the smallest setpoint, which is 2^-24 s, or about 1e-9 min.
+const max_places = 15
+
+// As in "rule 4, stage 2: mixer speed is missing, but mixer speed must be set".
+pub fn describe_violation(rules: [Rule], recipe: Recipe, violation: Violation) -> Text {
+  require violation.rule < rules.size
+  require violation.step < recipe.steps(rules[violation.rule].part())
+
+  rule = rules[violation.rule]
+  step = violation.step
+  place = match rule.part() {
+    :segment => ", segment {step + 1}"
+    :stage => ", stage {step + 1}"
+    :batch => ""
+  }
+
+  values = match rule {
+    :required(field) | :range(field, _, _) => describe_field(recipe, field, step)
+    :interlock(Interlock { trigger, limited, .. }) =>
+      "{describe_field(recipe, trigger, step)} and {describe_field(recipe, limited, step)}"
+  }
+
+  "rule {violation.rule + 1}{place}: {values}, but {describe_rule(rule)}"
+}
+
+pub fn describe_rule(rule: Rule) -> Text {
+  match rule {
+    :required(field) => "{field.label} must be set"
+    :range(field, low, high) =>
+      "{field.label} must be from {describe_limit(field, low)} to {describe_limit(field, high)}"
+    :interlock(Interlock { trigger, above, limited, at_most }) => {
+      cause = "{trigger.label} above {describe_limit(trigger, above)}"
+      if at_most == 0 { return "{cause} forbids {limited.label}" }
+      "{cause} limits {limited.label} to {describe_limit(limited, at_most)}"
+    }
+  }
+}
+
+fn describe_limit(field: Field, limit: Limit) -> Text {
+  "{limit.text().without_trailing_zeros()} {field.quantity.working_unit.symbol}"
+}
+
+fn describe_field(recipe: Recipe, field: Field, step: Size) -> Text {
+  require field.part is :batch or step < recipe.steps(field.part)
+
+  value = match recipe.reading(field, step) {
+    :missing => "missing"
+    :not_finite(setpoint) => if setpoint.value.to_f32().is_nan() {
+      "not a number"
+    } else {
+      "infinite"
+    }
+    :number(working) => describe_number(working)
+  }
+
+  "{field.label} is {value}"
+}
+
+// The value as the panel stores it, and then in the working unit if that's another.
+fn describe_number(working: Working) -> Text {
+  stored = working.to_stored()
+  as_stored = "{decimal_text(F64(stored.value.to_f32()))} {stored.unit.symbol}"
+  unit = stored.unit.quantity.working_unit
+  if unit == stored.unit { return as_stored }
+  "{as_stored} ({decimal_text(F64(working.ticks) / F64(units.ticks_per_unit))} {unit.symbol})"
+}
+
+// Six significant digits, so that a value that's just past a limit doesn't look as if it were on
+// it.
+fn decimal_text(number: F64) -> Text {
+  var places = 0, scaled = number.abs()
+  while 0.0 < scaled < 100_000.0 and places < max_places {
+    scaled *= 10.0
+    places += 1
+  }
+
+  number.to_fixed(places).without_trailing_zeros()
+}

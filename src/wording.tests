@@ -1,0 +1,60 @@
+import half { F16 }
+import ./published
+import ./samples { changed, set, stoneware, units_of }
+import ./units { Setpoint }
+
+// What's reported when one field of the sample's second step is changed.
+fn report(field: Field, to: Setpoint?) -> Text {
+  recipe = changed(stoneware(), field, 1, to)
+  violation = check.first_violation(published.rules, recipe) else return "ok"
+  describe_violation(published.rules, recipe, violation)
+}
+
+test "each kind of rule is named with its offending values" {
+  expect report(:hold, none) == "rule 3, segment 2: hold time is missing, but hold time must be set"
+  expect report(:binder, set(5.5, :percent))
+    == "rule 14: binder is 5.5 %, but binder must be from 0 % to 5 %"
+  expect report(:ramp, set(12.0, :fahrenheit_per_minute))
+    == "rule 17, segment 2: soak temperature is 2232 °F (1222.22 °C) and ramp rate is 12 °F/min "
+      + "(6.66667 °C/min), but soak temperature above 1100 °C limits ramp rate to 5 °C/min"
+  expect report(:speed, set(750.0, :rpm))
+    == "rule 19, stage 2: mixer speed is 750 rpm and fiber is 1 %, "
+      + "but mixer speed above 600 rpm forbids fiber"
+}
+
+test "odd values" {
+  expect report(:soak, set(1e9, :celsius)).contains("soak temperature is infinite,")
+  expect report(:soak, Setpoint { value: F16.from_bits(0x7e00), unit: :celsius })
+    .contains("soak temperature is not a number,")
+  expect report(:soak, set(-0.0, :fahrenheit)).contains("is 0 °F (-17.7778 °C),")
+  expect report(:hold, Setpoint { value: F16.from_bits(0x8001), unit: :seconds })
+    .contains("is -0.0000000596046 s (-0.000000000993411 min),")
+}
+
+fn limits_of(rule: Rule) -> List<(Field, Limit)> {
+  match rule {
+    :required(_) => []
+    :range(field, low, high) => [(field, low), (field, high)]
+    :interlock(Interlock { trigger, above, limited, at_most }) => [
+      (trigger, above),
+      (limited, at_most),
+    ]
+  }
+}
+
+test "a value is shown as a published limit only if it's exactly that" {
+  for (field, limit) in published.rules.flat_map(limits_of) {
+    for unit in units_of(field) {
+      // Only the 16-bit floats beside the limit could be mistaken for it.
+      in_unit = F64(limit.units) / 100.0 * 180.0 / F64(unit.size) + F64(unit.zero)
+      nearest = Int(F16.from_f64(in_unit).bits())
+      for bits in max(nearest - 2, 0)..=nearest + 2 {
+        setpoint = Setpoint { value: F16.from_bits(u16(bits)), unit }
+        working = setpoint.to_working() else panic("a limit is far from infinity")
+        shown = " " + describe_number(working).replace("(", "").replace(")", "")
+        expect shown.ends_with(" " + describe_limit(field, limit))
+          == (100 * working.ticks == limit.units * units.ticks_per_unit)
+      }
+    }
+  }
+}
