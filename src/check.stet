@@ -32,6 +32,7 @@ pub fn full_pass(rules: [Rule], recipe: Recipe) -> List<Violation> {
 pub fn first_violation(rules: [Rule], recipe: Recipe) -> Violation? {
   claim same as first_of_full_pass
   claim (result is none) == every rule in rules { is_kept_throughout(rule, recipe) }
+  claim if result is some(first) { is_violation(rules, recipe, first.rule, first.step) }
   claim never allocates
 
   for index, rule in rules {

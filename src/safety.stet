@@ -18,7 +18,7 @@ pub proof fn file_passes_exactly_when_safe(bytes: [u8]) {
   if panel_file.decode(bytes) returns recipe { passes_exactly_when_safe(recipe) }
 }
 
-spec fn is_safe(recipe: Recipe) -> Bool {
+pub spec fn is_safe(recipe: Recipe) -> Bool {
   every segment in recipe.segments { is_safe_segment(segment) }
     and every speed in recipe.speeds { is_safe_speed(speed, recipe.additives) }
     and are_safe_additives(recipe.additives)
