@@ -9,7 +9,7 @@ must only panic explicitly
 // Checks kiln and mixer recipes against the published rules. Exits with 0 if all pass, 1 if any
 // breaks a rule, and 2 if any can't be read.
 data Options {
-  paths: Paths,  // a panel's export file
+  paths: Paths,  // a panel's export file, or a folder of them
 }
 
 type Paths = List<cli.File> where it.size > 0, "name at least one recipe"
@@ -18,12 +18,44 @@ Options is cli.Cli { paths as "PATH" }
 
 data Outcome { name: Text, verdict: Verdict }
 
-fn check_file(name: Text, path: Path) -> Outcome {
-  bytes = io.read(path, max_bytes: panel_file.max_size) catch e { return unreadable(name, e) }
-  Outcome { name, verdict: verdict.judge(bytes) }
+fn check_path(operand: cli.File) -> List<Outcome> {
+  name = operand.text()
+  path = operand.path()
+  {
+    if io.stat(path)?.kind == :folder { return check_folder(name, io.Folder.open_to_read(path)) }
+    [Outcome { name, verdict: verdict.judge(io.read(path, panel_file.max_size)) }]
+  } catch e {
+    [unreadable(name, e)]
+  }
 }
 
-fn unreadable(name: Text, error: io.Error) -> Outcome {
+// Accounts for every name below the folder, so that no recipe is skipped without a word. It doesn't
+// use `walk`, where one entry that can't be looked up would hide the others beside it.
+fn check_folder(name: Str, folder: io.Folder) -> List<Outcome> {
+  prefix = name.trim_suffix("/") + "/"
+  var outcomes = List<Outcome>(), pending = folder.list_names().reversed()
+  while pending.pop() is some(below) {
+    {
+      bytes = folder.read(below, panel_file.max_size) catch io.Error { reason: :is_folder, .. } {
+        for inner in reverse folder.list_names(below) { pending.push("{below}/{inner}") }
+        continue
+      }
+
+      outcomes.push(Outcome { name: prefix + below, verdict: verdict.judge(bytes) })
+    } catch e {
+      outcomes.push(unreadable(prefix + below, e))
+    }
+  }
+
+  // An archive that isn't mounted looks like an empty folder, and mustn't pass.
+  if outcomes.is_empty() {
+    outcomes.push(Outcome { name, verdict: :unreadable("the folder has no files") })
+  }
+
+  outcomes
+}
+
+fn unreadable(name: Str, error: io.Error) -> Outcome {
   Outcome { name, verdict: :unreadable("{error.reason}") }
 }
 
@@ -46,7 +78,7 @@ fn exit_code(outcomes: [Outcome]) -> u8 {
 
 fn main() -> u8 {
   options = cli.read<Options>("recipe-check") catch e { return cli.report(e) }
-  outcomes = options.paths.map(file => check_file(file.text(), file.path()))
+  outcomes = options.paths.flat_map(check_path)
   io.with_stdout(add => for outcome in outcomes { add(outcome.lines()) }) catch e {
     return io.report(3, "recipe-check: the report is incomplete: {e}")
   }

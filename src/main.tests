@@ -40,6 +40,28 @@ test "a file that can't be read doesn't hide the others" with scenarios {
   })
 }
 
+test "a folder is checked to any depth, in order of name" with scenarios {
+  with_tool(() => {
+    write_file("archive/b", export(stoneware()))
+    write_file("archive/a/2019/x", export(changed(stoneware(), :soak, 1, set(2400.0, :fahrenheit))))
+    write_file("archive/c.txt", "a note")
+    stdout = "archive/a/2019/x: {too_hot}\n"
+      + "archive/b: ok\n"
+      + "archive/c.txt: unreadable: not a panel export file\n"
+    expect run_command(each("archive", "archive/")) == CommandResult { exit_code: 2, stdout }
+  })
+}
+
+test "a subfolder that can't be listed is reported, and the rest is checked" with scenarios {
+  with_tool(() => {
+    write_file("archive/a", export(stoneware()))
+    write_file("archive/locked/b", export(stoneware()))
+    scenarios.main_host().edit_disk(disk => { disk.denied = ["archive/locked"] })
+    stdout = "archive/a: ok\narchive/locked: unreadable: access is denied\n"
+    expect run_command("archive") == CommandResult { exit_code: 2, stdout }
+  })
+}
+
 test "naming no recipe is a mistake, and not a pass" with scenarios {
   with_tool(() => {
     expect run_command("").exit_code == 2

@@ -26,3 +26,20 @@ expect 0 'good: ok' good
 
 echo 'ramp=3' > notes
 expect 2 'notes: unreadable: not a panel export file' notes
+
+mkdir empty
+expect 2 'empty: unreadable: the folder has no files' empty
+
+# Nothing in a folder can hang the run, lead it elsewhere, forge a line or fill the memory.
+mkdir odd
+cp good "odd/a
+b"
+cp good "$(printf 'odd/c\377')"
+truncate -s 1G odd/huge
+ln -s ../good odd/link
+mkfifo odd/pipe
+expect 2 "odd/a�b: ok
+odd/c�: ok
+odd/huge: unreadable: it's too large
+odd/link: unreadable: it's a symbolic link, which isn't followed
+odd/pipe: unreadable: it's a pipe, a socket or a device that can't be used here" odd
