@@ -2,28 +2,33 @@ import cli
 import io
 import printf
 import ./panel_file
-import ./verdict { Verdict }
+import ./published
+import ./verdict { Extent, Verdict }
+import ./wording
 
 must only panic explicitly
 
 // Checks kiln and mixer recipes against the published rules. Exits with 0 if all pass, 1 if any
 // breaks a rule, and 2 if any can't be read.
 data Options {
-  paths: Paths,  // a panel's export file, or a folder of them
-}
-
-type Paths = List<cli.File> where it.size > 0, "name at least one recipe"
+  paths: List<cli.File>,  // a panel's export file, or a folder of them
+  all: Bool,              // report every violation, and not just the first
+  rules: Bool,            // list the rules in their published order
+} where rules == paths.is_empty(), "give either a PATH to check or --rules"
 
 Options is cli.Cli { paths as "PATH" }
 
 data Outcome { name: Text, verdict: Verdict }
 
-fn check_path(operand: cli.File) -> List<Outcome> {
+fn check_path(operand: cli.File, extent: Extent) -> List<Outcome> {
   name = operand.text()
   path = operand.path()
   {
-    if io.stat(path)?.kind == :folder { return check_folder(name, io.Folder.open_to_read(path)) }
-    [Outcome { name, verdict: verdict.judge(io.read(path, panel_file.max_size)) }]
+    if io.stat(path)?.kind == :folder {
+      return check_folder(name, io.Folder.open_to_read(path), extent)
+    }
+
+    [Outcome { name, verdict: verdict.judge(io.read(path, panel_file.max_size), extent) }]
   } catch e {
     [unreadable(name, e)]
   }
@@ -31,7 +36,7 @@ fn check_path(operand: cli.File) -> List<Outcome> {
 
 // Accounts for every name below the folder, so that no recipe is skipped without a word. It doesn't
 // use `walk`, where one entry that can't be looked up would hide the others beside it.
-fn check_folder(name: Str, folder: io.Folder) -> List<Outcome> {
+fn check_folder(name: Str, folder: io.Folder, extent: Extent) -> List<Outcome> {
   prefix = name.trim_suffix("/") + "/"
   var outcomes = List<Outcome>(), pending = folder.list_names().reversed()
   while pending.pop() is some(below) {
@@ -41,7 +46,7 @@ fn check_folder(name: Str, folder: io.Folder) -> List<Outcome> {
         continue
       }
 
-      outcomes.push(Outcome { name: prefix + below, verdict: verdict.judge(bytes) })
+      outcomes.push(Outcome { name: prefix + below, verdict: verdict.judge(bytes, extent) })
     } catch e {
       outcomes.push(unreadable(prefix + below, e))
     }
@@ -76,12 +81,20 @@ fn exit_code(outcomes: [Outcome]) -> u8 {
   if outcomes.any(outcome => outcome.verdict is :failed(_)) { 1 } else { 0 }
 }
 
-fn main() -> u8 {
-  options = cli.read<Options>("recipe-check") catch e { return cli.report(e) }
-  outcomes = options.paths.flat_map(check_path)
-  io.with_stdout(add => for outcome in outcomes { add(outcome.lines()) }) catch e {
-    return io.report(3, "recipe-check: the report is incomplete: {e}")
+// Returns the exit code.
+fn run(options: Options) -> u8 {
+  if options.rules {
+    io.with_stdout(add => add(wording.list_rules(published.rules)))
+    return 0
   }
 
+  extent: Extent = if options.all { :every_violation } else { :first_violation }
+  outcomes = options.paths.flat_map(operand => check_path(operand, extent))
+  io.with_stdout(add => for outcome in outcomes { add(outcome.lines()) })
   exit_code(outcomes)
+}
+
+fn main() -> u8 {
+  options = cli.read<Options>("recipe-check") catch e { return cli.report(e) }
+  run(options) catch e { io.report(3, "recipe-check: the output is incomplete: {e}") }
 }

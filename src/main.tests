@@ -62,6 +62,28 @@ test "a subfolder that can't be listed is reported, and the rest is checked" wit
   })
 }
 
+test "--all lists every violation, starting with the same one" with scenarios {
+  with_tool(() => {
+    stdout = "hot: {too_hot}\n"
+      + "hot: rule 19, stage 1: mixer speed is 700 rpm and fiber is 1 %, "
+      + "but mixer speed above 600 rpm forbids fiber\n"
+      + "good: ok\n"
+    expect run_command("--all hot good") == CommandResult { exit_code: 1, stdout }
+  })
+}
+
+test "--rules lists the rules by number" with scenarios {
+  with_tool(() => {
+    lines = run_command("--rules").stdout.lines().map(line => "{line}")
+    expect lines.size == 20
+    expect lines[8] == "rule 9: ramp rate must be from 0.25 °C/min to 15 °C/min"
+    expect lines[17] == "rule 18: soak temperature above 1250 °C limits ramp rate to 2.5 °C/min"
+
+    // It would look like a pass if this exited with 0.
+    expect run_command("--rules hot").exit_code == 2
+  })
+}
+
 test "naming no recipe is a mistake, and not a pass" with scenarios {
   with_tool(() => {
     expect run_command("").exit_code == 2

@@ -31,7 +31,13 @@ pub fn describe_violation(rules: [Rule], recipe: Recipe, violation: Violation) -
   "rule {violation.rule + 1}{place}: {values}, but {describe_rule(rule)}"
 }
 
-pub fn describe_rule(rule: Rule) -> Text {
+pub fn list_rules(rules: [Rule]) -> Text {
+  var lines = ""
+  for index, rule in rules { lines.add("rule {index + 1}: {describe_rule(rule)}\n") }
+  lines
+}
+
+fn describe_rule(rule: Rule) -> Text {
   match rule {
     :required(field) => "{field.label} must be set"
     :range(field, low, high) =>
