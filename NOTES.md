@@ -16,3 +16,22 @@
 4. A missing field is reported, and never taken for zero.
 5. No recipe passes with a setpoint out of range or an interlock broken, whichever units it's in.
 6. A file that's damaged or can't be read never counts as passed, and doesn't hide the others.
+
+## Other rules
+- The working units are °C, minutes, °C/min, rpm and percent of the batch.
+- A limit itself is allowed, and "above" means strictly above.
+- The stored value is what's judged, with no tolerance, since it's what the panel will run. So a typed
+  0.15 °F/s, which a 16-bit float holds as 0.150024, is above 5 °C/min.
+- Values are shown to six significant digits, as stored and then in the working unit.
+- A ramp rate is how fast the kiln moves to that segment's soak temperature, whether it heats or
+  cools, so it's always positive. A soak's interlock limits its own segment's ramp.
+- Additives belong to the whole batch, so a fast speed in any stage forbids them. Forbidden means 0 %.
+- An additive that isn't used has to be stored as 0 %. A blank one is missing.
+- The rules for missing fields come first. `--all` also lists each later rule that needs the field.
+- An infinity or a NaN breaks its field's range, and each interlock that reads it.
+- If several segments or stages break the same rule, the earliest comes first.
+- A unit that doesn't suit its field, such as a hold time in °C, makes the file unreadable.
+- Every file below a folder is checked, in order of name, whatever it's called. Anything there that
+  isn't an export, including a symbolic link, is reported as unreadable. So is a named folder that has
+  no files.
+- If one file is unreadable and another breaks a rule, the exit code is 2.
