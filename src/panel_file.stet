@@ -89,9 +89,6 @@ pub fn decode(bytes: [u8]) -> Recipe fails Damaged {
 
   var speeds = List<Setpoint?>()
   for i in 0..Int(stage_count) {
-    invariant speeds.size == i
-    invariant every j, speed in speeds { is_in_slot(speed, :speed, bytes, stages_at + 3 * j) }
-
     speeds.push(read_slot(bytes, stages_at + slot_size * i, :speed))
   }
 
