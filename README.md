@@ -46,6 +46,7 @@ renumbers the rules, src/proofs/safety.stet too.
 ## What's only tested
 
 - The number that a 16-bit pattern stands for. All 65,536 are compared with the `half` library.
+- Which unit each code in a file names.
 - That every well-formed export is accepted, and that one that's truncated or has a flipped bit is
   refused.
 - Finding and reading the files, the wording of the report, and the exit codes.
