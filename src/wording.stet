@@ -82,6 +82,9 @@ fn describe_number(working: Working) -> Text {
 // Six significant digits, so that a value that's just past a limit doesn't look as if it were on
 // it.
 fn decimal_text(number: F64) -> Text {
+  // The largest number is 65,504 °C/s in °C/min, which has only one digit too many.
+  if number.abs() >= 1_000_000.0 { return ((number / 10.0).round() * 10.0).to_fixed(0) }
+
   var places = 0, scaled = number.abs()
   while 0.0 < scaled < 100_000.0 and places < max_places {
     scaled *= 10.0

@@ -31,6 +31,13 @@ test "odd values" {
     .contains("is -0.0000000596046 s (-0.000000000993411 min),")
 }
 
+test "even the largest values are shown to six digits" {
+  expect report(:ramp, set(37_184.0, :fahrenheit_per_second)).contains("(1239470 °C/min),")
+  expect report(:ramp, set(-65_504.0, :fahrenheit_per_second)).contains("(-2183470 °C/min),")
+  expect report(:ramp, set(65_504.0, :celsius_per_second)).contains("(3930240 °C/min),")
+  expect report(:ramp, set(29_984.0, :fahrenheit_per_second)).contains("(999467 °C/min),")
+}
+
 fn limits_of(rule: Rule) -> List<(Field, Limit)> {
   match rule {
     :required(_) => []
