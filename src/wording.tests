@@ -1,7 +1,7 @@
 import half { F16 }
 import ./published
 import ./samples { changed, set, stoneware, units_of }
-import ./units { Setpoint }
+import ./units { Setpoint, Unit }
 
 // What's reported when one field of the sample's second step is changed.
 fn report(field: Field, to: Setpoint?) -> Text {
@@ -20,6 +20,38 @@ test "each kind of rule is named with its offending values" {
   expect report(:speed, set(750.0, :rpm))
     == "rule 19, stage 2: mixer speed is 750 rpm and fiber is 1 %, "
       + "but mixer speed above 600 rpm forbids fiber"
+}
+
+test "the values shown are those of the segment that's at fault" {
+  var recipe = stoneware()
+  recipe.segments = List.filled(5, recipe.segments[0])
+  step = each(0..5)
+  recipe = changed(recipe, :ramp, step, set(7.0, :celsius_per_minute))
+  recipe = changed(recipe, :soak, step, set(1200.0, :celsius))
+  recipe = changed(recipe, :hold, step, set(800.0, :minutes))
+  expect describe_violation(published.rules, recipe, Violation { rule: 10, step })
+    .starts_with("rule 11, segment {step + 1}: hold time is 800 min, but")
+  expect describe_violation(published.rules, recipe, Violation { rule: 16, step })
+    .contains("segment {step + 1}: soak temperature is 1200 °C and ramp rate is 7 °C/min, but")
+}
+
+// A new unit doesn't compile until it has a row here.
+table ninety_in(unit: Unit) -> Str {
+  :celsius               => "90 °C"
+  :fahrenheit            => "90 °F (32.2222 °C)"
+  :minutes               => "90 min"
+  :seconds               => "90 s (1.5 min)"
+  :celsius_per_minute    => "90 °C/min"
+  :fahrenheit_per_minute => "90 °F/min (50 °C/min)"
+  :celsius_per_second    => "90 °C/s (5400 °C/min)"
+  :fahrenheit_per_second => "90 °F/s (3000 °C/min)"
+  :rpm                   => "90 rpm"
+  :percent               => "90 %"
+}
+
+test "each unit is shown by its own symbol" {
+  unit = each(Unit.all)
+  expect set(90.0, unit).to_working().map(describe_number) == ninety_in(unit)
 }
 
 test "odd values" {
