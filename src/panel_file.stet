@@ -68,6 +68,11 @@ table unit_of(code: u8) -> Unit? {
 }
 
 pub fn decode(bytes: [u8]) -> Recipe fails Damaged {
+  claim succeeds == is_well_formed(bytes)
+
+  // So a caller that reads no more than `max_size` bytes turns away no export.
+  claim if succeeds { bytes.size <= max_size }
+
   // Each field is what its own slot holds, and is missing exactly when that slot is blank.
   claim if succeeds { is_stored_in(result, bytes) }
 
@@ -125,6 +130,7 @@ fn file_size(segment_count: u16, stage_count: u16) -> Size {
 
 fn read_slot(bytes: [u8], at: Size, field: Field) -> Setpoint? fails Damaged {
   proved require at + slot_size <= bytes.size
+  claim succeeds == is_slot_for(field, bytes, at)
   claim if succeeds { is_in_slot(result, field, bytes, at) }
 
   code = bytes[at]
@@ -134,7 +140,56 @@ fn read_slot(bytes: [u8], at: Size, field: Field) -> Setpoint? fails Damaged {
   Setpoint { value: F16.from_bits(bytes.load_le16(at + 1)), unit }
 }
 
-// The layout at the top of this file, for the claims.
+// The rest states the layout at the top of this file a second time, for the claims.
+pub spec fn is_well_formed(bytes: [u8]) -> Bool {
+  if bytes.size < 10 { return false }
+  (segments, stages) = (Int(bytes.load_le16(6)), Int(bytes.load_le16(8)))
+  additives_at = 10 + 9 * segments + 3 * stages
+  bytes.size == additives_at + 16
+    and bytes.starts_with("PMRX")
+    and bytes.le16(4) == 1
+    and segments >= 1
+    and stages >= 1
+    and bytes.le32(additives_at + 12) == crc.crc32_of(0, bytes[..additives_at + 12])
+    and every i in 0..segments {
+      is_slot_for(:ramp, bytes, 10 + 9 * i)
+        and is_slot_for(:soak, bytes, 13 + 9 * i)
+        and is_slot_for(:hold, bytes, 16 + 9 * i)
+    }
+    and every i in 0..stages { is_slot_for(:speed, bytes, 10 + 9 * segments + 3 * i) }
+    and is_slot_for(:deflocculant, bytes, additives_at)
+    and is_slot_for(:binder, bytes, additives_at + 3)
+    and is_slot_for(:fiber, bytes, additives_at + 6)
+    and is_slot_for(:pore_former, bytes, additives_at + 9)
+}
+
+// The slot is blank, or names a unit that suits the field. Any 16 bits may follow.
+spec fn is_slot_for(field: Field, bytes: [u8], at: Int) -> Bool {
+  code = bytes.get(at) else return false
+  match field {
+    :soak => code is 0 | 1 | 2
+    :hold => code is 0 | 3 | 4
+    :ramp => code is 0 | 5..=8
+    :speed => code is 0 | 9
+    :deflocculant | :binder | :fiber | :pore_former => code is 0 | 10
+  }
+}
+
+spec fn code_of(unit: Unit) -> Int {
+  match unit {
+    :celsius => 1
+    :fahrenheit => 2
+    :minutes => 3
+    :seconds => 4
+    :celsius_per_minute => 5
+    :fahrenheit_per_minute => 6
+    :celsius_per_second => 7
+    :fahrenheit_per_second => 8
+    :rpm => 9
+    :percent => 10
+  }
+}
+
 spec fn is_stored_in(recipe: Recipe, bytes: [u8]) -> Bool {
   (segments, stages) = (recipe.segments.size, recipe.speeds.size)
   additives_at = 10 + 9 * segments + 3 * stages
@@ -166,8 +221,7 @@ spec fn are_in_slots(segments: [Segment], bytes: [u8]) -> Bool {
 spec fn is_in_slot(stored: Setpoint?, field: Field, bytes: [u8], at: Int) -> Bool {
   if at < 0 or at + 3 > bytes.size { return false }
   setpoint = stored else return bytes[at] == 0
-  bytes[at] != 0
-    and unit_of(bytes[at]) == setpoint.unit
+  bytes[at] == code_of(setpoint.unit)
     and setpoint.unit.quantity == field.quantity
     and setpoint.value.bits() == Int(bytes[at + 1]) + 256 * Int(bytes[at + 2])
 }
