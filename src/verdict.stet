@@ -14,6 +14,18 @@ pub type Extent = first_violation | every_violation
 pub fn judge(bytes: [u8], extent: Extent) -> Verdict {
   // A damaged file never passes, and any other passes exactly when it's safe.
   claim (result is :passed) == (panel_file.decode(bytes) returns recipe and safety.is_safe(recipe))
+  claim (result is :unreadable(_)) == not panel_file.is_well_formed(bytes)
+
+  // The report is the full pass's violations in order: just the first, or all of them.
+  claim if panel_file.decode(bytes) returns recipe
+      and check.full_pass(published.rules, recipe) returns all
+      and result is :failed(lines) {
+    1 <= lines.size <= all.size
+      and lines.size == (if extent is :first_violation { 1 } else { all.size })
+      and every i, line in lines {
+        line == wording.describe_violation(published.rules, recipe, all[i])
+      }
+  }
 
   proof safety.file_passes_exactly_when_safe(bytes)
   recipe = panel_file.decode(bytes) catch damage { return :unreadable("{damage}") }
@@ -30,4 +42,14 @@ pub fn judge(bytes: [u8], extent: Extent) -> Verdict {
   :failed(
     violations.map(violation => wording.describe_violation(published.rules, recipe, violation))
   )
+}
+
+// Stopping early changes nothing but the length of the report.
+pub proof fn quick_report_begins_the_full_one(bytes: [u8]) {
+  claim match judge(bytes, :every_violation) {
+    :failed(all) => judge(bytes, :first_violation) is :failed(quick)
+      and quick.size == 1
+      and all.first() == quick[0]
+    else => judge(bytes, :first_violation) == judge(bytes, :every_violation)
+  }
 }
