@@ -49,7 +49,7 @@ pub fn Rule.is_kept(self, recipe: Recipe, step: Size) -> Bool {
   }
 }
 
-spec fn Rule.reads(self, field: Field) -> Bool {
+pub spec fn Rule.reads(self, field: Field) -> Bool {
   match self {
     :required(own) | :range(own, _, _) => field == own
     :interlock(interlock) => field == interlock.trigger or field == interlock.limited

@@ -14,6 +14,19 @@ pub fn describe_violation(rules: [Rule], recipe: Recipe, violation: Violation) -
   require violation.rule < rules.size
   require violation.step < recipe.steps(rules[violation.rule].part())
 
+  claim match rules[violation.rule].part() {
+    :segment => result.starts_with("rule {violation.rule + 1}, segment {violation.step + 1}: ")
+    :stage => result.starts_with("rule {violation.rule + 1}, stage {violation.step + 1}: ")
+    :batch => result.starts_with("rule {violation.rule + 1}: ")
+  }
+
+  // It names each value that the rule reads, as it is in the step that's at fault.
+  claim every field: Field {
+    if rules[violation.rule].reads(field) {
+      result.contains(describe_field(recipe, field, violation.step))
+    }
+  }
+
   rule = rules[violation.rule]
   step = violation.step
   place = match rule.part() {
@@ -56,6 +69,10 @@ fn describe_limit(field: Field, limit: Limit) -> Text {
 
 fn describe_field(recipe: Recipe, field: Field, step: Size) -> Text {
   require field.part is :batch or step < recipe.steps(field.part)
+  claim if recipe.setpoint(field, step) is none { result == "{field.label} is missing" }
+  claim if recipe.setpoint(field, step)?.to_working() is some(working) {
+    result == "{field.label} is {describe_number(working)}"
+  }
 
   value = match recipe.reading(field, step) {
     :missing => "missing"
