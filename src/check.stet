@@ -33,6 +33,17 @@ pub fn first_violation(rules: [Rule], recipe: Recipe) -> Violation? {
   claim same as first_of_full_pass
   claim (result is none) == every rule in rules { is_kept_throughout(rule, recipe) }
   claim if result is some(first) { is_violation(rules, recipe, first.rule, first.step) }
+
+  // Nothing that comes before it is broken.
+  claim every index in 0..rules.size {
+    every step in 0..recipe.steps(rules[index].part()) {
+      if result is some(first)
+          and is_before(Violation { rule: index, step }, first.rule, first.step) {
+        rules[index].is_kept(recipe, step)
+      }
+    }
+  }
+
   claim never allocates
 
   for index, rule in rules {

@@ -1,7 +1,9 @@
 // What's said of one export file.
+import ./blanks
 import ./check { Violation }
 import ./panel_file
 import ./published
+import ./recipe { Field }
 import ./safety
 import ./wording
 
@@ -51,5 +53,21 @@ pub proof fn quick_report_begins_the_full_one(bytes: [u8]) {
       and quick.size == 1
       and all.first() == quick[0]
     else => judge(bytes, :first_violation) == judge(bytes, :every_violation)
+  }
+}
+
+// With or without `--all`, a report on a file with a blank field begins with a missing field.
+pub proof fn blank_is_reported_first(bytes: [u8], extent: Extent, field: Field, step: Size) {
+  claim if panel_file.decode(bytes) returns recipe and blanks.is_blank(recipe, field, step) {
+    judge(bytes, extent) is :failed(lines)
+      and check.first_violation(published.rules, recipe) is some(first)
+      and blanks.required_by(first) is some(named)
+      and blanks.is_blank(recipe, named, first.step)
+      and lines.first() == wording.describe_violation(published.rules, recipe, first)
+      and lines[0].contains("{named.label} is missing")
+  }
+
+  if panel_file.decode(bytes) returns recipe and blanks.is_blank(recipe, field, step) {
+    blanks.blank_is_found_first(recipe, field, step)
   }
 }

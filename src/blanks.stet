@@ -1,0 +1,42 @@
+// What's reported when the panel left a field blank. It's stated on the recipe's own fields, and
+// without the rules' way of looking them up, so that a slip in that can't hide.
+import ./check { Violation }
+import ./published
+import ./recipe { Field, Recipe }
+
+// Whatever else is wrong with the recipe, the quick check stops at a field that really is blank.
+pub proof fn blank_is_found_first(recipe: Recipe, field: Field, step: Size) {
+  require is_blank(recipe, field, step)
+  claim check.first_violation(published.rules, recipe) is some(first)
+    and required_by(first) is some(named)
+    and is_blank(recipe, named, first.step)
+
+  prove published.rules[Int(field)] == :required(field)
+}
+
+// The full pass finds a field missing exactly where it's blank.
+pub proof fn every_blank_is_found(recipe: Recipe, field: Field, step: Size) {
+  claim is_blank(recipe, field, step) == any violation in check.full_pass(published.rules, recipe) {
+    required_by(violation) == field and violation.step == step
+  }
+
+  prove published.rules[Int(field)] == :required(field)
+}
+
+pub spec fn is_blank(recipe: Recipe, field: Field, step: Int) -> Bool {
+  match field {
+    :ramp => recipe.segments.get(step) is some(segment) and segment.ramp is none
+    :soak => recipe.segments.get(step) is some(segment) and segment.soak is none
+    :hold => recipe.segments.get(step) is some(segment) and segment.hold is none
+    :speed => 0 <= step < recipe.speeds.size and recipe.speeds[step] is none
+    :deflocculant => step == 0 and recipe.additives.deflocculant is none
+    :binder => step == 0 and recipe.additives.binder is none
+    :fiber => step == 0 and recipe.additives.fiber is none
+    :pore_former => step == 0 and recipe.additives.pore_former is none
+  }
+}
+
+// The field that has to be set, if that's the kind of rule that was broken.
+pub spec fn required_by(violation: Violation) -> Field? {
+  if published.rules.get(violation.rule) is some(:required(field)) { field } else { none }
+}
