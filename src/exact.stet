@@ -21,6 +21,7 @@ const fraction_bits = 10
 pub fn Exact.of_half(value: F16) -> Exact? {
   claim (result is none) == (Int(value.bits()) % sign_bit >= infinity_bits)
   claim if result is some(exact) { exact.to_half() == value }
+  claim if result is some(exact) { exact.signed() == ieee_value(Int(value.bits())) }
 
   bits = Int(value.bits())
   unsigned = bits % sign_bit
@@ -42,4 +43,12 @@ pub fn Exact.to_half(self) -> F16 {
 // The value in 2^-24ths.
 pub fn Exact.signed(self) -> Int {
   if @is_negative { -@magnitude } else { @magnitude }
+}
+
+// IEEE 754's formula for a finite 16-bit float, in 2^-24ths: 2^(exponent - 15) × 1.fraction, or for
+// an exponent of 0, 2^-14 × 0.fraction.
+spec fn ieee_value(bits: Int) -> Int {
+  (sign, exponent, fraction) = (bits / 32_768, bits / 1024 % 32, bits % 1024)
+  size = if exponent <= 0 { fraction } else { (1024 + fraction) << (exponent - 1) }
+  if sign == 1 { -size } else { size }
 }
