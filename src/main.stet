@@ -21,6 +21,22 @@ Options is cli.Cli { paths as "PATH" }
 data Outcome { name: Text, verdict: Verdict }
 
 fn check_path(operand: cli.File, extent: Extent) -> List<Outcome> {
+  // A path is never passed over in silence, and nothing passes without being judged.
+  claim not result.is_empty()
+  claim every outcome in result {
+    outcome.verdict is :unreadable(_)
+      or any verdict.judge(_, _) returned judged { judged == outcome.verdict }
+  }
+
+  // No verdict is dropped.
+  claim every verdict.judge(_, _) returned judged {
+    any outcome in result { outcome.verdict == judged }
+  }
+
+  claim if io.read failed _ or io.Folder.list_names failed _ {
+    any outcome in result { outcome.verdict is :unreadable(_) }
+  }
+
   name = operand.text()
   path = operand.path()
   {
@@ -37,6 +53,10 @@ fn check_path(operand: cli.File, extent: Extent) -> List<Outcome> {
 // Accounts for every name below the folder, so that no recipe is skipped without a word. It doesn't
 // use `walk`, where one entry that can't be looked up would hide the others beside it.
 fn check_folder(name: Str, folder: io.Folder, extent: Extent) -> List<Outcome> {
+  claim if succeeds and io.Folder.list_names failed _ {
+    any outcome in result { outcome.verdict is :unreadable(_) }
+  }
+
   prefix = name.trim_suffix("/") + "/"
   var outcomes = List<Outcome>(), pending = folder.list_names().reversed()
   while pending.pop() is some(below) {
@@ -76,6 +96,8 @@ fn Outcome.lines(self) -> Text {
 
 fn exit_code(outcomes: [Outcome]) -> u8 {
   claim (result == 0) == every outcome in outcomes { outcome.verdict is :passed }
+  claim (result == 2) == any outcome in outcomes { outcome.verdict is :unreadable(_) }
+  claim result <= 2
 
   if outcomes.any(outcome => outcome.verdict is :unreadable(_)) { return 2 }
   if outcomes.any(outcome => outcome.verdict is :failed(_)) { 1 } else { 0 }
@@ -83,13 +105,35 @@ fn exit_code(outcomes: [Outcome]) -> u8 {
 
 // Returns the exit code.
 fn run(options: Options) -> u8 {
+  claim before verdict.judge(_, given) { (given is :every_violation) == options.all }
+  claim before verdict.judge(bytes, _) {
+    (last io.read returned contents and contents == bytes)
+      or (last io.Folder.read returned contents and contents == bytes)
+  }
+
+  claim if succeeds and not options.rules { check_path.calls.size == options.paths.size }
+  claim if succeeds and result == 0 { io.read never failed and io.Folder.list_names never failed }
+  claim if succeeds and result == 0 {
+    every verdict.judge(_, _) returned judged { judged is :passed }
+  }
+
   if options.rules {
     io.with_stdout(add => add(wording.list_rules(published.rules)))
     return 0
   }
 
   extent: Extent = if options.all { :every_violation } else { :first_violation }
-  outcomes = options.paths.flat_map(operand => check_path(operand, extent))
+  report(options.paths.flat_map(operand => check_path(operand, extent)))
+}
+
+// Prints every outcome, and returns the exit code.
+fn report(outcomes: [Outcome]) -> u8 {
+  claim if succeeds {
+    io.printed() == outcomes.flat_map(outcome => outcome.lines().bytes)
+  }
+
+  claim if succeeds { result == exit_code(outcomes) }
+
   io.with_stdout(add => for outcome in outcomes { add(outcome.lines()) })
   exit_code(outcomes)
 }
