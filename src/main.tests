@@ -62,6 +62,39 @@ test "a subfolder that can't be listed is reported, and the rest is checked" wit
   })
 }
 
+test "whichever disk call fails, no recipe passes unread or hides another" with scenarios {
+  with_tool(() => {
+    write_file("archive/a", export(stoneware()))
+    write_file("archive/b/c", export(changed(stoneware(), :soak, 1, set(2400.0, :fahrenheit))))
+    write_file("archive/d", export(stoneware()))
+    var results = List<CommandResult>()
+    for call in 0..60 {
+      scenarios.main_host().edit_disk(disk => { disk.failing_calls = [call] })
+      results.push(run_command("good archive hot"))
+    }
+
+    // The failure moves through the names in order, until the run has ended before it comes.
+    results.dedup()
+    (good, hot) = ("good: ok\n", "hot: {too_hot}\n")
+    (a, c, d) = ("archive/a: ok\n", "archive/b/c: {too_hot}\n", "archive/d: ok\n")
+    expect results == [
+      with_failure("", "good", a + c + d + hot),
+      with_failure(good, "archive", hot),
+      with_failure(good, "archive/a", c + d + hot),
+      with_failure(good + a, "archive/b", d + hot),
+      with_failure(good + a, "archive/b/c", d + hot),
+      with_failure(good + a + c, "archive/d", hot),
+      with_failure(good + a + c + d, "hot", ""),
+      CommandResult { exit_code: 1, stdout: good + a + c + d + hot },
+    ]
+  })
+}
+
+fn with_failure(earlier: Str, name: Str, later: Str) -> CommandResult {
+  stdout = "{earlier}{name}: unreadable: the system reported an error\n{later}"
+  CommandResult { exit_code: 2, stdout }
+}
+
 test "--all lists every violation, starting with the same one" with scenarios {
   with_tool(() => {
     stdout = "hot: {too_hot}\n"

@@ -30,6 +30,21 @@ expect 2 'notes: unreadable: not a panel export file' notes
 mkdir empty
 expect 2 'empty: unreadable: the folder has no files' empty
 
+mkdir -p hollow/2019
+expect 2 'hollow: unreadable: the folder has no files' hollow
+
+# A report that's lost mustn't look like a pass.
+if [ -w /dev/full ]; then
+  for argument in good notes --rules; do
+    code=0
+    "$PROGRAM" "$argument" > /dev/full 2> errors || code=$?
+    if [ "$code" != 3 ] || ! grep -q '^recipe-check: the output is incomplete: ' errors; then
+      echo "$argument on a full disk: expected 3, but got $code and '$(cat errors)'"
+      exit 1
+    fi
+  done
+fi
+
 # Nothing in a folder can hang the run, lead it elsewhere, forge a line or fill the memory.
 mkdir odd
 cp good "odd/a
