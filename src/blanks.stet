@@ -10,8 +10,6 @@ pub proof fn blank_is_found_first(recipe: Recipe, field: Field, step: Size) {
   claim check.first_violation(published.rules, recipe) is some(first)
     and required_by(first) is some(named)
     and is_blank(recipe, named, first.step)
-
-  prove published.rules[Int(field)] == :required(field)
 }
 
 // The full pass finds a field missing exactly where it's blank.
