@@ -52,6 +52,15 @@ test "a folder is checked to any depth, in order of name" with scenarios {
   })
 }
 
+test "every file below a folder is checked, whatever it's called" with scenarios {
+  with_tool(() => {
+    names = ["-a", ".a", ".git/.a", ".git/a~", "B.RCP", "a b/_a", "a.bak", "a.tmp", "ü"]
+    for name in reverse names { write_file("archive/{name}", export(stoneware())) }
+    stdout = names.map(name => "archive/{name}: ok\n").join("")
+    expect run_command("archive") == CommandResult { stdout }
+  })
+}
+
 test "a subfolder that can't be listed is reported, and the rest is checked" with scenarios {
   with_tool(() => {
     write_file("archive/a", export(stoneware()))

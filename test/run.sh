@@ -52,9 +52,11 @@ b"
 cp good "$(printf 'odd/c\377')"
 truncate -s 1G odd/huge
 ln -s ../good odd/link
+ln -s . odd/loop
 mkfifo odd/pipe
 expect 2 "odd/a�b: ok
 odd/c�: ok
 odd/huge: unreadable: it's too large
 odd/link: unreadable: it's a symbolic link, which isn't followed
+odd/loop: unreadable: it's a symbolic link, which isn't followed
 odd/pipe: unreadable: it's a pipe, a socket or a device that can't be used here" odd
