@@ -26,29 +26,59 @@ Build it with `stet build -o tmp/recipe-check`, and name files or folders:
 | 3 | The report couldn't be written |
 
 An archive of 20,000 recipes took 0.2 s. The rules are in src/published.stet, and the export format
-is at the top of src/panel_file.stet. To change a rule, change src/safety.stet to match, and if that
-renumbers the rules, src/proofs/safety.stet too.
+is at the top of src/panel_file.stet. To change a rule, change src/safety.stet and test/archive.py to
+match. If that renumbers the rules, src/proofs/safety.stet and src/blanks.stet may need it too.
 
 ## What's proved
 
-- Stopping early finds exactly the full pass's first violation, and finds none only if the full pass
-  finds none. That holds for any list of rules.
-- The full pass finds every broken rule at every segment or stage, in order, and nothing else.
-- Converting any finite setpoint to its working unit is exact, and converting it back gives the same
-  16 bits, even for -0. An infinity or a NaN isn't converted.
-- Each field of a recipe is what its slot in the file holds, and is missing exactly when that slot is
-  blank. No rule is kept if a field that it reads is missing.
-- A file that's accepted as an export passes, with or without `--all`, exactly when every field is a
-  number within its range and no interlock is broken. For this, src/safety.stet states the limits a
-  second time, in Celsius and in Fahrenheit. A file that's refused never passes.
+**Reading a file**
+- A file's bytes are accepted exactly when they're a well-formed export: the right header, size and
+  checksum, at least one segment and one stage, and in each slot a blank or a unit that suits the
+  field. Anything else is called unreadable, and never passes.
+- Each field has the unit and the 16 bits that its slot holds, and is missing exactly when that slot
+  is blank.
+- A finite 16-bit float is given the value that IEEE 754 defines. Converting it to its working unit
+  is exact, and converting it back gives the same 16 bits, even for -0. An infinity or a NaN isn't
+  converted.
 - No file's contents can crash the decoding, the conversions or the test of a rule.
+
+**Checking a recipe**
+- An export passes, with or without `--all`, exactly when every field is a number within its range
+  and no interlock is broken. For this, src/safety.stet states the limits a second time, in Celsius
+  and in Fahrenheit. That covers the rules as a whole. Which range or interlock gets the blame is
+  only tested.
+- The full pass finds every broken rule at every segment or stage, in order, and nothing else.
+  Stopping early finds exactly its first violation, and finds none only if the full pass finds none.
+  Both hold for any list of rules.
+- A file's report describes the full pass's first violation, and with `--all`, each of them in order.
+  So both reports begin with the same line.
+- If any field is blank, the report begins with a field that really is blank, and says that it's
+  missing, whatever else is wrong. The full pass finds every blank field. No rule is kept if a field
+  that it reads is missing.
+- A violation's line gives its rule's number and its segment or stage, and names each value that the
+  rule reads, as it is in that segment or stage. Turning a value into digits and a unit's symbol is
+  only tested.
+
+**Running the command**
+- Each file is judged on the bytes that were read, by the full pass exactly if `--all` is given.
+- Each path that's checked gets at least one result, and loses none of its files' verdicts.
+- The check ends with 0 only if every file that it judged has passed, no named file failed to be
+  read, and no folder failed to be listed. It ends with 2 if any result is "unreadable". Finding the
+  files is only tested.
+
+The claims about results cover the runs that finish, and not one that runs out of memory. The rules
+don't depend on any check at run time. The checksum is the standard library's CRC-32.
 
 ## What's only tested
 
-- The number that a 16-bit pattern stands for. All 65,536 are compared with the `half` library.
-- Which unit each code in a file names.
-- That every well-formed export is accepted, and that one that's truncated or has a flipped bit is
-  refused.
-- Finding and reading the files, the wording of the report, and the exit codes.
-- The built program as a whole. It's compared with a separate model in exact fractions, on 20,000
-  recipes and on the largest file that the format allows.
+- That the rules are in their published order, and that each range and interlock is blamed for its
+  own faults.
+- The report's words: the fields' names, the units' symbols, the rules' texts, the six digits of a
+  value, the reason that a file is refused, and the file's name in front of each line.
+- That every path on the command line, and every file below a folder, is reached and printed in
+  order. A file that can't be read is reported and hides no other, which is tried with a failure of
+  each disk call in turn.
+- That the checksum catches a flipped bit.
+- Reading the command line, and the exit codes of the program itself, including 3 for a lost report.
+- The built program as a whole. Every line that it prints is compared with a separate model in exact
+  fractions, on 20,000 recipes and on the largest file that the format allows.
