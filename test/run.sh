@@ -33,6 +33,13 @@ expect 2 'empty: unreadable: the folder has no files' empty
 mkdir -p hollow/2019
 expect 2 'hollow: unreadable: the folder has no files' hollow
 
+# Names that aren't UTF-8, such as "Gläser" and "Glöser" in Latin-1, can be told apart.
+mkdir latin
+cp good "$(printf 'latin/Gl\344ser')"
+cp notes "$(printf 'latin/Gl\366ser')"
+expect 2 'latin/Gl\x{e4}ser: ok
+latin/Gl\x{f6}ser: unreadable: not a panel export file' latin
+
 # A report that's lost mustn't look like a pass.
 if [ -w /dev/full ]; then
   for argument in good notes --rules; do
