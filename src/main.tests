@@ -1,4 +1,7 @@
 // These tests run the real main on a simulated machine.
+import codec
+import sim
+import system
 import server/scenarios { CommandResult, run_command, start_command, write_file }
 import ./samples { changed, export, set, stoneware }
 
@@ -59,6 +62,28 @@ test "every file below a folder is checked, whatever it's called" with scenarios
     stdout = names.map(name => "archive/{name}: ok\n").join("")
     expect run_command("archive") == CommandResult { stdout }
   })
+}
+
+// Undoes the escapes in a report's name. Each is one byte, as `\x0a` or `\x{e4}`.
+fn unescaped(shown: Str) -> List<u8> {
+  (plain, escaped) = shown.cut_text(`\x`)
+  rest = escaped else return copy plain.bytes
+  (digits, later) = if rest.starts_with(`{`) {
+    (rest[1..3], rest[4..])
+  } else {
+    (rest[..2], rest[2..])
+  }
+
+  concat([plain, codec.from_hex(digits) else panic("a broken escape"), unescaped(later)])
+}
+
+test "any name can be read back from its line, and can't forge another" (bytes: List<u8>) {
+  awkward = ["\n", "\u{85}", "\u{202e}", "\u{fffd}", "\u{10fee4}", `\`, `\x0a`, `\x{e4}`, `{"`, "ä"]
+  name = concat([sim.one_of(awkward), bytes, sim.one_of(awkward), sim.one_of(awkward)])
+  line = Outcome { name: system.decode_file_name(name), verdict: :passed }.lines()
+  shown = line.strip_suffix(": ok\n") else panic("a passed file's line ends in ok")
+  expect not shown.char_list().any(c => c.is_unsafe_to_print())
+  expect unescaped(shown) == name
 }
 
 test "a subfolder that can't be listed is reported, and the rest is checked" with scenarios {
