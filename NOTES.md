@@ -34,4 +34,6 @@
 - Every file below a folder is checked, in order of name, whatever it's called. Anything there that
   isn't an export, including a symbolic link, is reported as unreadable. So is a named folder that has
   no files.
+- No two names are printed alike. A byte that isn't UTF-8 is shown as in `\x{e4}`, a control
+  character as in `\x0a`, and a backslash before an x as `\x5c`.
 - If one file is unreadable and another breaks a rule, the exit code is 2.

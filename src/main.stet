@@ -1,6 +1,6 @@
 import cli
 import io
-import printf
+import system
 import ./panel_file
 import ./published
 import ./verdict { Extent, Verdict }
@@ -85,13 +85,18 @@ fn unreadable(name: Str, error: io.Error) -> Outcome {
 }
 
 fn Outcome.lines(self) -> Text {
-  // A name with a line break in it mustn't be able to forge a line.
-  name = printf.replace_control_chars(@name)
+  name = escaped(@name)
   match @verdict {
     :passed => "{name}: ok\n"
     :failed(violations) => violations.map(violation => "{name}: {violation}\n").join("")
     :unreadable(reason) => "{name}: unreadable: {reason}\n"
   }
+}
+
+// Keeps a name from forging a line, or from passing for another file's. `unquoted_line` escapes
+// neither a tab nor text that looks like one of its own escapes.
+fn escaped(name: Str) -> LogLine {
+  system.unquoted_line(name.replace(`\x`, `\x5cx`).replace("\t", `\x09`))
 }
 
 fn exit_code(outcomes: [Outcome]) -> u8 {

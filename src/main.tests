@@ -78,7 +78,8 @@ fn unescaped(shown: Str) -> List<u8> {
 }
 
 test "any name can be read back from its line, and can't forge another" (bytes: List<u8>) {
-  awkward = ["\n", "\u{85}", "\u{202e}", "\u{fffd}", "\u{10fee4}", `\`, `\x0a`, `\x{e4}`, `{"`, "ä"]
+  awkward: List<Text> = ["\n", "\t", "\u{85}", "\u{202e}", "\u{fffd}", "\u{10fee4}", "x"]
+    + [`\`, `\x0a`, `\x{e4}`, `{"`, "ä"]
   name = concat([sim.one_of(awkward), bytes, sim.one_of(awkward), sim.one_of(awkward)])
   line = Outcome { name: system.decode_file_name(name), verdict: :passed }.lines()
   shown = line.strip_suffix(": ok\n") else panic("a passed file's line ends in ok")

@@ -61,8 +61,8 @@ truncate -s 1G odd/huge
 ln -s ../good odd/link
 ln -s . odd/loop
 mkfifo odd/pipe
-expect 2 "odd/a�b: ok
-odd/c�: ok
+expect 2 "odd/a\\x0ab: ok
+odd/c\\x{ff}: ok
 odd/huge: unreadable: it's too large
 odd/link: unreadable: it's a symbolic link, which isn't followed
 odd/loop: unreadable: it's a symbolic link, which isn't followed
