@@ -130,6 +130,25 @@ fn with_failure(earlier: Str, name: Str, later: Str) -> CommandResult {
   CommandResult { exit_code: 2, stdout }
 }
 
+test "a run that's killed at a stalled file has printed every result before it" with scenarios {
+  with_tool(() => {
+    write_file("archive/a", export(stoneware()))
+    write_file("archive/b/c", export(stoneware()))
+    (stalled, earlier) = each(
+      ("archive", ""),
+      ("archive/b", "archive/a: ok\n"),
+      ("archive/b/c", "archive/a: ok\n"),
+      ("good", "archive/a: ok\narchive/b/c: ok\n"),
+    )
+
+    scenarios.main_host().edit_disk(disk => { expect disk.stall(stalled) })
+    process = start_command("hot archive good")
+    expect process.wait_for_exit(1s) is none
+    process.signal(:kill)
+    expect process.stdout() == "hot: {too_hot}\n{earlier}"
+  })
+}
+
 test "--all lists every violation, starting with the same one" with scenarios {
   with_tool(() => {
     stdout = "hot: {too_hot}\n"
