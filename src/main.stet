@@ -116,6 +116,20 @@ fn run(options: Options) -> u8 {
       or (last io.Folder.read returned contents and contents == bytes)
   }
 
+  // No verdict waits for the disk, so a run that hangs or is killed has printed all that it knew.
+  claim before io.stat(_) { is_report_up_to_date() }
+  claim before io.read(_, _) { is_report_up_to_date() }
+  claim before io.Folder.open_to_read(_) { is_report_up_to_date() }
+  claim before io.Folder.list_names(_, _) { is_report_up_to_date() }
+  claim before io.Folder.read(_, _, _) { is_report_up_to_date() }
+  claim never uses files except [
+    io.stat,
+    io.read,
+    io.Folder.open_to_read,
+    io.Folder.list_names,
+    io.Folder.read,
+  ]
+
   claim if succeeds and not options.rules { check_path.calls.size == options.paths.size }
   claim if succeeds and result == 0 { io.read never failed and io.Folder.list_names never failed }
   claim if succeeds and result == 0 {
@@ -129,6 +143,10 @@ fn run(options: Options) -> u8 {
 
   extent: Extent = if options.all { :every_violation } else { :first_violation }
   report(options.paths.flat_map(operand => check_path(operand, extent)))
+}
+
+spec fn is_report_up_to_date() -> Bool {
+  after verdict.judge(_, _) returned _ { report returned _ }
 }
 
 // Prints every outcome, and returns the exit code.
