@@ -34,6 +34,8 @@
 - Every file below a folder is checked, in order of name, whatever it's called. Anything there that
   isn't an export, including a symbolic link, is reported as unreadable. So is a named folder that has
   no files.
+- Each file's result is printed as soon as it's known, so a run that's killed leaves the results so
+  far. Only the exit code says that a report is whole.
 - No two names are printed alike. A byte that isn't UTF-8 is shown as in `\x{e4}`, a control
   character as in `\x0a`, and a backslash before an x as `\x5c`.
 - If one file is unreadable and another breaks a rule, the exit code is 2.

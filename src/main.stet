@@ -20,64 +20,50 @@ Options is cli.Cli { paths as "PATH" }
 
 data Outcome { name: Text, verdict: Verdict }
 
-fn check_path(operand: cli.File, extent: Extent) -> List<Outcome> {
-  // A path is never passed over in silence, and nothing passes without being judged.
-  claim not result.is_empty()
-  claim every outcome in result {
-    outcome.verdict is :unreadable(_)
-      or any verdict.judge(_, _) returned judged { judged == outcome.verdict }
-  }
-
-  // No verdict is dropped.
-  claim every verdict.judge(_, _) returned judged {
-    any outcome in result { outcome.verdict == judged }
-  }
-
-  claim if io.read failed _ or io.Folder.list_names failed _ {
-    any outcome in result { outcome.verdict is :unreadable(_) }
-  }
+// Reports on a file or a folder, and returns the exit code for it.
+fn check_path(operand: cli.File, extent: Extent) -> u8 {
+  // A path is never passed over in silence.
+  claim if succeeds { report returned _ }
+  claim if succeeds { is_exit_code(result) }
+  claim if succeeds and has_disk_failed() { result == 2 }
 
   name = operand.text()
   path = operand.path()
-  {
-    if io.stat(path)?.kind == :folder {
-      return check_folder(name, io.Folder.open_to_read(path), extent)
-    }
+  stat = io.stat(path) catch e { return report(unreadable(name, e)) }
+  if stat?.kind == :folder { return check_folder(name, path, extent) }
 
-    [Outcome { name, verdict: verdict.judge(io.read(path, panel_file.max_size), extent) }]
-  } catch e {
-    [unreadable(name, e)]
-  }
+  bytes = io.read(path, panel_file.max_size) catch e { return report(unreadable(name, e)) }
+  report(Outcome { name, verdict: verdict.judge(bytes, extent) })
 }
 
 // Accounts for every name below the folder, so that no recipe is skipped without a word. It doesn't
 // use `walk`, where one entry that can't be looked up would hide the others beside it.
-fn check_folder(name: Str, folder: io.Folder, extent: Extent) -> List<Outcome> {
-  claim if succeeds and io.Folder.list_names failed _ {
-    any outcome in result { outcome.verdict is :unreadable(_) }
-  }
+fn check_folder(name: Str, path: Path, extent: Extent) -> u8 {
+  claim if succeeds { report returned _ }
+  claim if succeeds { is_exit_code(result) }
+  claim if succeeds and has_disk_failed() { result == 2 }
 
+  folder = io.Folder.open_to_read(path) catch e { return report(unreadable(name, e)) }
+  var pending = folder.list_names().reversed() catch e { return report(unreadable(name, e)) }
   prefix = name.trim_suffix("/") + "/"
-  var outcomes = List<Outcome>(), pending = folder.list_names().reversed()
+  var worst: u8? = none
   while pending.pop() is some(below) {
-    {
+    outcome = {
       bytes = folder.read(below, panel_file.max_size) catch io.Error { reason: :is_folder, .. } {
         for inner in reverse folder.list_names(below) { pending.push("{below}/{inner}") }
         continue
       }
 
-      outcomes.push(Outcome { name: prefix + below, verdict: verdict.judge(bytes, extent) })
+      Outcome { name: prefix + below, verdict: verdict.judge(bytes, extent) }
     } catch e {
-      outcomes.push(unreadable(prefix + below, e))
+      unreadable(prefix + below, e)
     }
+
+    worst = max(worst else 0, report(outcome))
   }
 
   // An archive that isn't mounted looks like an empty folder, and mustn't pass.
-  if outcomes.is_empty() {
-    outcomes.push(Outcome { name, verdict: :unreadable("the folder has no files") })
-  }
-
-  outcomes
+  worst else report(Outcome { name, verdict: :unreadable("the folder has no files") })
 }
 
 fn unreadable(name: Str, error: io.Error) -> Outcome {
@@ -99,13 +85,16 @@ fn escaped(name: Str) -> LogLine {
   system.unquoted_line(name.replace(`\x`, `\x5cx`).replace("\t", `\x09`))
 }
 
-fn exit_code(outcomes: [Outcome]) -> u8 {
-  claim (result == 0) == every outcome in outcomes { outcome.verdict is :passed }
-  claim (result == 2) == any outcome in outcomes { outcome.verdict is :unreadable(_) }
-  claim result <= 2
+// Prints the outcome, and returns the exit code for it. A worse outcome has a higher code.
+fn report(outcome: Outcome) -> u8 {
+  claim if succeeds { io.printed() == outcome.lines().bytes }
 
-  if outcomes.any(outcome => outcome.verdict is :unreadable(_)) { return 2 }
-  if outcomes.any(outcome => outcome.verdict is :failed(_)) { 1 } else { 0 }
+  io.with_stdout(add => add(outcome.lines()))
+  match outcome.verdict {
+    :passed => 0
+    :failed(_) => 1
+    :unreadable(_) => 2
+  }
 }
 
 // Returns the exit code.
@@ -130,8 +119,21 @@ fn run(options: Options) -> u8 {
     io.Folder.read,
   ]
 
+  // Nothing passes without being judged, and no verdict is dropped.
+  claim before report(outcome) {
+    outcome.verdict is :unreadable(_)
+      or (last verdict.judge(_, _) returned judged and judged == outcome.verdict)
+  }
+
+  claim if succeeds {
+    after verdict.judge(_, _) returned judged {
+      any report(outcome) returned _ { outcome.verdict == judged }
+    }
+  }
+
   claim if succeeds and not options.rules { check_path.calls.size == options.paths.size }
-  claim if succeeds and result == 0 { io.read never failed and io.Folder.list_names never failed }
+  claim if succeeds { is_exit_code(result) }
+  claim if succeeds and has_disk_failed() { result == 2 }
   claim if succeeds and result == 0 {
     every verdict.judge(_, _) returned judged { judged is :passed }
   }
@@ -142,23 +144,22 @@ fn run(options: Options) -> u8 {
   }
 
   extent: Extent = if options.all { :every_violation } else { :first_violation }
-  report(options.paths.flat_map(operand => check_path(operand, extent)))
+  var worst: u8 = 0
+  for operand in options.paths { worst = max(worst, check_path(operand, extent)) }
+  worst
 }
 
 spec fn is_report_up_to_date() -> Bool {
   after verdict.judge(_, _) returned _ { report returned _ }
 }
 
-// Prints every outcome, and returns the exit code.
-fn report(outcomes: [Outcome]) -> u8 {
-  claim if succeeds {
-    io.printed() == outcomes.flat_map(outcome => outcome.lines().bytes)
-  }
+spec fn has_disk_failed() -> Bool { io.read failed _ or io.Folder.list_names failed _ }
 
-  claim if succeeds { result == exit_code(outcomes) }
-
-  io.with_stdout(add => for outcome in outcomes { add(outcome.lines()) })
-  exit_code(outcomes)
+// The code is the right one for all that has been reported.
+spec fn is_exit_code(code: u8) -> Bool {
+  code <= 2
+    and (code == 0) == every report(outcome) returned _ { outcome.verdict is :passed }
+    and (code == 2) == any report(outcome) returned _ { outcome.verdict is :unreadable(_) }
 }
 
 fn main() -> u8 {
