@@ -105,6 +105,10 @@ fn run(options: Options) -> u8 {
       or (last io.Folder.read returned contents and contents == bytes)
   }
 
+  // No export is turned away for its size.
+  claim before io.read(_, max_bytes) { max_bytes >= panel_file.max_size }
+  claim before io.Folder.read(_, _, max_bytes) { max_bytes >= panel_file.max_size }
+
   // No verdict waits for the disk, so a run that hangs or is killed has printed all that it knew.
   claim before io.stat(_) { is_report_up_to_date() }
   claim before io.read(_, _) { is_report_up_to_date() }
@@ -153,7 +157,14 @@ spec fn is_report_up_to_date() -> Bool {
   after verdict.judge(_, _) returned _ { report returned _ }
 }
 
-spec fn has_disk_failed() -> Bool { io.read failed _ or io.Folder.list_names failed _ }
+// Reading a name is how a subfolder is found, so that failure doesn't count.
+spec fn has_disk_failed() -> Bool {
+  io.stat failed _
+    or io.read failed _
+    or io.Folder.open_to_read failed _
+    or io.Folder.list_names failed _
+    or any io.Folder.read(_, _, _) failed error { error.reason is not :is_folder }
+}
 
 // The code is the right one for all that has been reported.
 spec fn is_exit_code(code: u8) -> Bool {
