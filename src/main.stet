@@ -123,12 +123,15 @@ fn run(options: Options) -> u8 {
     io.Folder.read,
   ]
 
-  // Nothing passes without being judged, and no verdict is dropped.
+  // No verdict is made up, except that a file is unreadable if the disk failed or a folder is
+  // empty.
   claim before report(outcome) {
-    outcome.verdict is :unreadable(_)
-      or (last verdict.judge(_, _) returned judged and judged == outcome.verdict)
+    (last verdict.judge(_, _) returned judged and judged == outcome.verdict)
+      or (outcome.verdict is :unreadable(_)
+        and (has_disk_failed() or last io.Folder.list_names returned []))
   }
 
+  // No verdict is dropped.
   claim if succeeds {
     after verdict.judge(_, _) returned judged {
       any report(outcome) returned _ { outcome.verdict == judged }
