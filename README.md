@@ -24,6 +24,7 @@ Build it with `stet build -o tmp/recipe-check`, and name files or folders:
 | 1 | A recipe broke a rule |
 | 2 | A file was damaged or couldn't be read, or the command line was wrong |
 | 3 | The report couldn't be written |
+| 141 | The report's reader went away, as with `head` |
 
 An archive of 20,000 recipes took 0.2 s. The rules are in src/published.stet, and the export format
 is at the top of src/panel_file.stet. To change a rule, change src/safety.stet and test/archive.py to
@@ -61,12 +62,16 @@ match. If that renumbers the rules, src/proofs/safety.stet and src/blanks.stet m
 
 **Running the command**
 - Each file is judged on the bytes that were read, by the full pass exactly if `--all` is given.
-- Each path that's checked gets at least one result, and loses none of its files' verdicts.
-- The check ends with 0 only if every file that it judged has passed, no named file failed to be
-  read, and no folder failed to be listed. It ends with 2 if any result is "unreadable". Finding the
-  files is only tested.
+- Each path that's checked gets at least one result, and no verdict is dropped.
+- A file's verdict is printed before the disk is touched again, even in a run that never finishes.
+  Putting it into lines, under the file's name, is only tested.
+- The check ends with 0 if every result is "ok", with 2 if any is "unreadable", and otherwise with 1.
+  If any file or folder fails to be read, it ends with 2.
+- If every read works and no folder is empty, only a damaged file is called unreadable.
+- These cover the files that it comes to. Finding them all is only tested.
 
-The claims about results cover the runs that finish, and not one that runs out of memory. The rules
+The other claims about results cover the runs that finish, and not one that runs out of memory. Only
+one file's result is held at a time, which took 350 MB for `--all` on the largest files. The rules
 don't depend on any check at run time. The checksum is the standard library's CRC-32.
 
 ## What's only tested
@@ -74,11 +79,13 @@ don't depend on any check at run time. The checksum is the standard library's CR
 - That the rules are in their published order, and that each range and interlock is blamed for its
   own faults.
 - The report's words: the fields' names, the units' symbols, the rules' texts, the six digits of a
-  value, the reason that a file is refused, and the file's name in front of each line.
+  value, the reason that a file is refused, and the file's name in front of each line, from which
+  any name can be read back.
 - That every path on the command line, and every file below a folder, is reached and printed in
   order. A file that can't be read is reported and hides no other, which is tried with a failure of
   each disk call in turn.
 - That the checksum catches a flipped bit.
-- Reading the command line, and the exit codes of the program itself, including 3 for a lost report.
+- Reading the command line, and that the program exits with the check's code, or with 3 or 141 for a
+  lost report.
 - The built program as a whole. Every line that it prints is compared with a separate model in exact
   fractions, on 20,000 recipes and on the largest file that the format allows.
