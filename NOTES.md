@@ -8,6 +8,18 @@
    is my own too. Only src/panel_file.stet knows it.
 3. **Can a recipe be for a kiln alone, or a mixer alone?** SPEC.md says that a recipe holds both, so
    one with no kiln segment or no mixer stage is refused.
+4. **Should a hot soak also limit the ramp that leaves it?** Only the ramp toward it is limited, so a
+   recipe passes that soaks at 1300 °C and then cools at 15 °C/min. If "requires a slower ramp" is
+   meant to cover cooling, the interlocks have to read the next segment too.
+5. **Should an empty subfolder fail the run?** It's passed over, so if `archive/2020` is a share that
+   isn't mounted, `archive` can still end with 0. Reporting it would fail the nightly job on every
+   folder that's just new. For now, name each share on the command line, where an empty one is reported.
+6. **Should a limit that's typed in another unit pass?** 0.45 °F/min is exactly the lowest ramp rate,
+   but the panel stores 0.449951, which is refused. Allowing the 16-bit float that's nearest to a
+   limit would pass it, and let a kiln run up to 0.05 % past that limit.
+7. **Should a pipe that's named on the command line be refused?** It's read, so `/dev/stdin` works. But
+   `archive/*` then waits for good at a pipe that nobody writes to, where `archive` reports it and
+   goes on.
 
 ## What must always hold
 1. The violation that I'm shown is the first one that a full pass over every rule would show.
