@@ -1,12 +1,8 @@
 // The kinds of rule, and what it takes to keep each.
+import ./limit { Limit, excess }
 import ./recipe { Field, Part, Reading, Recipe }
-import ./units { Working }
 
 must not panic
-
-// A number in a field's working unit.
-pub type Limit = Hundredths where -1_000_000 <= it <= 1_000_000
-pub type Hundredths = Decimal(2)
 
 pub type Rule =
   | required(Field)
@@ -54,9 +50,4 @@ pub spec fn Rule.reads(self, field: Field) -> Bool {
     :required(own) | :range(own, _, _) => field == own
     :interlock(interlock) => field == interlock.trigger or field == interlock.limited
   }
-}
-
-// Positive if the value is above the limit, zero if it's exactly on it, and otherwise negative.
-fn excess(value: Working, limit: Limit) -> Int {
-  100 * value.ticks - limit.units * units.ticks_per_unit
 }

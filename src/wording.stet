@@ -1,7 +1,7 @@
 // Puts rules and violations into words.
 import ./check { Violation }
 import ./recipe { Field, Recipe }
-import ./rule { Interlock, Limit, Rule }
+import ./rule { Interlock, Rule }
 import ./units { Working }
 
 must only panic explicitly
@@ -53,18 +53,13 @@ pub fn list_rules(rules: [Rule]) -> Text {
 fn describe_rule(rule: Rule) -> Text {
   match rule {
     :required(field) => "{field.label} must be set"
-    :range(field, low, high) =>
-      "{field.label} must be from {describe_limit(field, low)} to {describe_limit(field, high)}"
+    :range(field, low, high) => "{field.label} must be from {low.text()} to {high.text()}"
     :interlock(Interlock { trigger, above, limited, at_most }) => {
-      cause = "{trigger.label} above {describe_limit(trigger, above)}"
-      if at_most == 0 { return "{cause} forbids {limited.label}" }
-      "{cause} limits {limited.label} to {describe_limit(limited, at_most)}"
+      cause = "{trigger.label} above {above.text()}"
+      if at_most.amount == 0 { return "{cause} forbids {limited.label}" }
+      "{cause} limits {limited.label} to {at_most.text()}"
     }
   }
-}
-
-fn describe_limit(field: Field, limit: Limit) -> Text {
-  "{limit.text().without_trailing_zeros()} {field.quantity.working_unit.symbol}"
 }
 
 fn describe_field(recipe: Recipe, field: Field, step: Size) -> Text {

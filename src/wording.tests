@@ -1,4 +1,5 @@
 import half { F16 }
+import ./limit { Limit }
 import ./published
 import ./samples { changed, set, stoneware, units_of }
 import ./units { Setpoint, Unit }
@@ -85,14 +86,14 @@ test "a value is shown as a published limit only if it's exactly that" {
   for (field, limit) in published.rules.flat_map(limits_of) {
     for unit in units_of(field) {
       // Only the 16-bit floats beside the limit could be mistaken for it.
-      in_unit = F64(limit.units) / 100.0 * 180.0 / F64(unit.size) + F64(unit.zero)
+      in_unit = F64(limit.amount) / 10_000.0 * 180.0 / F64(unit.size) + F64(unit.zero)
       nearest = Int(F16.from_f64(in_unit).bits())
       for bits in max(nearest - 2, 0)..=nearest + 2 {
         setpoint = Setpoint { value: F16.from_bits(u16(bits)), unit }
         working = setpoint.to_working() else panic("a limit is far from infinity")
         shown = " " + describe_number(working).replace("(", "").replace(")", "")
-        expect shown.ends_with(" " + describe_limit(field, limit))
-          == (100 * working.ticks == limit.units * units.ticks_per_unit)
+        expect shown.ends_with(" " + limit.text())
+          == (10_000 * i128(working.ticks) == i128(limit.amount) * units.ticks_per_unit)
       }
     }
   }

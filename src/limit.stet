@@ -1,0 +1,62 @@
+// A number and a unit in a rule, such as "2012.50 °F". Nothing here rounds, so a limit falls in the
+// same place whichever units the rule and the recipe use.
+import ./exact
+import ./units { Quantity, Unit, Working }
+
+must not panic
+
+const max_whole = 65_504
+const max_places = 4
+
+// How many of a limit's last place make 1.
+const one = 10_000
+
+pub type Amount = Int where 0 <= it <= max_whole * one
+
+// `digits` is the number as it was written, and `amount` is its value in ten-thousandths.
+pub type Limit { pub readonly digits: Text, pub readonly amount: Amount, pub readonly unit: Unit }
+
+pub type BadLimit = bad_number | wrong_unit(Quantity)
+
+BadLimit is Shown {
+  fn text(self) -> Text {
+    match self {
+      :bad_number => "a limit must be an unsigned decimal up to 65504, with at most four places"
+      :wrong_unit(quantity) => {
+        symbols = Unit.all.filter(unit => unit.quantity == quantity).map(unit => unit.symbol)
+        "expected a space and then {symbols.join(" or ")} after the limit's number"
+      }
+    }
+  }
+}
+
+pub fn Limit.read(text: Str, quantity: Quantity) -> Limit fails BadLimit {
+  (digits, symbol) = text.cut(' ')
+  amount = read_amount(digits) else fail :bad_number
+  for unit in Unit.all {
+    if unit.quantity == quantity and unit.symbol == symbol { return Limit { digits, amount, unit } }
+  }
+
+  fail :wrong_unit(quantity)
+}
+
+fn read_amount(digits: Str) -> Amount? {
+  (before, after) = digits.cut('.')
+  whole = try before.parse_digits(10)
+  if whole > max_whole { return none }
+
+  places = after else return whole * one
+  if places.size > max_places { return none }
+  fraction = try places.parse_digits(10)
+  Amount.of(whole * one + fraction * 10.pow(max_places - places.size))
+}
+
+pub fn Limit.text(self) -> Text { "{@digits} {@unit.symbol}" }
+
+// Positive if the value is above the limit, zero if it's exactly on it, and otherwise negative.
+pub fn excess(value: Working, limit: Limit) -> i128 { i128(value.ticks) * one - limit.level() }
+
+pub fn Limit.is_below(self, other: Limit) -> Bool { @level() < other.level() }
+
+// The limit in the working unit, in ten-thousandths of a tick. The largest need more than 64 bits.
+fn Limit.level(self) -> i128 { i128((@amount - @unit.zero * one) * @unit.size) * exact.one }
