@@ -18,7 +18,7 @@ pub proof fn every_blank_is_found(recipe: Recipe, field: Field, step: Size) {
     required_by(violation) == field and violation.step == step
   }
 
-  prove published.rules[Int(field)] == :required(field)
+  prove published.rules[Int(field)].condition == :required(field)
 }
 
 pub spec fn is_blank(recipe: Recipe, field: Field, step: Int) -> Bool {
@@ -36,5 +36,9 @@ pub spec fn is_blank(recipe: Recipe, field: Field, step: Int) -> Bool {
 
 // The field that has to be set, if that's the kind of rule that was broken.
 pub spec fn required_by(violation: Violation) -> Field? {
-  if published.rules.get(violation.rule) is some(:required(field)) { field } else { none }
+  if published.rules.get(violation.rule)?.condition is some(:required(field)) {
+    field
+  } else {
+    none
+  }
 }

@@ -1,45 +1,41 @@
-// The published rules, in their published order. A rule's number is its position, from 1.
+// The built-in rules, in their published order.
 import ./limit { Limit }
 import ./recipe { Field }
-import ./rule { Interlock, Rule }
+import ./rule { Condition, Interlock, Rule }
 
-pub const rules: List<Rule> = [
-  // These come first, so that no other fault can hide a missing field.
-  :required(:ramp),
-  :required(:soak),
-  :required(:hold),
-  :required(:speed),
-  :required(:deflocculant),
-  :required(:binder),
-  :required(:fiber),
-  :required(:pore_former),
+// Rules 1 to 8. They always come first, so that no other fault can hide a missing field.
+pub const required: List<Rule> =
+  Field.all.map(field => Rule { number: "{Int(field) + 1}", condition: :required(field) })
 
-  range(:ramp, "0.25 °C/min", "15 °C/min"),
-  range(:soak, "20 °C", "1300 °C"),
-  range(:hold, "0 min", "720 min"),
-  range(:speed, "10 rpm", "1500 rpm"),
-  range(:deflocculant, "0 %", "1 %"),
-  range(:binder, "0 %", "5 %"),
-  range(:fiber, "0 %", "3 %"),
-  range(:pore_former, "0 %", "20 %"),
+pub const rules: List<Rule> = required + [
+  range(9, :ramp, "0.25 °C/min", "15 °C/min"),
+  range(10, :soak, "20 °C", "1300 °C"),
+  range(11, :hold, "0 min", "720 min"),
+  range(12, :speed, "10 rpm", "1500 rpm"),
+  range(13, :deflocculant, "0 %", "1 %"),
+  range(14, :binder, "0 %", "5 %"),
+  range(15, :fiber, "0 %", "3 %"),
+  range(16, :pore_former, "0 %", "20 %"),
 
-  interlock(:soak, "1100 °C", :ramp, "5 °C/min"),
-  interlock(:soak, "1250 °C", :ramp, "2.5 °C/min"),
-  interlock(:speed, "600 rpm", :fiber, "0 %"),
-  interlock(:speed, "900 rpm", :pore_former, "0 %"),
+  interlock(17, :soak, "1100 °C", :ramp, "5 °C/min"),
+  interlock(18, :soak, "1250 °C", :ramp, "2.5 °C/min"),
+  interlock(19, :speed, "600 rpm", :fiber, "0 %"),
+  interlock(20, :speed, "900 rpm", :pore_former, "0 %"),
 ]
 
-fn range(field: Field, low: Str, high: Str) -> Rule {
-  :range(field, limit_on(field, low), limit_on(field, high))
+fn range(number: Int, field: Field, low: Str, high: Str) -> Rule {
+  Rule { number: "{number}", condition: :range(field, limit_on(field, low), limit_on(field, high)) }
 }
 
-fn interlock(trigger: Field, above: Str, limited: Field, at_most: Str) -> Rule {
-  :interlock(Interlock {
+fn interlock(number: Int, trigger: Field, above: Str, limited: Field, at_most: Str) -> Rule {
+  condition: Condition = :interlock(Interlock {
     trigger,
     above: limit_on(trigger, above),
     limited,
     at_most: limit_on(limited, at_most),
   })
+
+  Rule { number: "{number}", condition }
 }
 
 // This runs when the program is built, so a mistake above stops the build.

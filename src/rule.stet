@@ -4,7 +4,10 @@ import ./recipe { Field, Part, Reading, Recipe }
 
 must not panic
 
-pub type Rule =
+// `number` is kept as it was written, since it's only printed. A rule's position gives its order.
+pub data Rule { number: Text, condition: Condition }
+
+pub type Condition =
   | required(Field)
   | range(field: Field, low: Limit, high: Limit)  // Both ends are allowed.
   | interlock(Interlock)
@@ -16,7 +19,7 @@ pub data Interlock { trigger: Field, above: Limit, limited: Field, at_most: Limi
 
 // The part of a recipe to each of whose steps the rule applies.
 pub fn Rule.part(self) -> Part {
-  match self {
+  match @condition {
     :required(field) | :range(field, _, _) => field.part
     :interlock(interlock) => interlock.trigger.part
   }
@@ -31,7 +34,7 @@ pub fn Rule.is_kept(self, recipe: Recipe, step: Size) -> Bool {
     }
   }
 
-  match self {
+  match @condition {
     :required(field) => recipe.setpoint(field, step) is not none
     :range(field, low, high) => {
       :number(value) = recipe.reading(field, step) else return false
@@ -46,7 +49,7 @@ pub fn Rule.is_kept(self, recipe: Recipe, step: Size) -> Bool {
 }
 
 pub spec fn Rule.reads(self, field: Field) -> Bool {
-  match self {
+  match @condition {
     :required(own) | :range(own, _, _) => field == own
     :interlock(interlock) => field == interlock.trigger or field == interlock.limited
   }

@@ -1,7 +1,7 @@
 // Puts rules and violations into words.
 import ./check { Violation }
 import ./recipe { Field, Recipe }
-import ./rule { Interlock, Rule }
+import ./rule { Condition, Interlock, Rule }
 import ./units { Working }
 
 must only panic explicitly
@@ -14,10 +14,11 @@ pub fn describe_violation(rules: [Rule], recipe: Recipe, violation: Violation) -
   require violation.rule < rules.size
   require violation.step < recipe.steps(rules[violation.rule].part())
 
+  spec number = rules[violation.rule].number
   claim match rules[violation.rule].part() {
-    :segment => result.starts_with("rule {violation.rule + 1}, segment {violation.step + 1}: ")
-    :stage => result.starts_with("rule {violation.rule + 1}, stage {violation.step + 1}: ")
-    :batch => result.starts_with("rule {violation.rule + 1}: ")
+    :segment => result.starts_with("rule {number}, segment {violation.step + 1}: ")
+    :stage => result.starts_with("rule {number}, stage {violation.step + 1}: ")
+    :batch => result.starts_with("rule {number}: ")
   }
 
   // It names each value that the rule reads, as it is in the step that's at fault.
@@ -35,23 +36,27 @@ pub fn describe_violation(rules: [Rule], recipe: Recipe, violation: Violation) -
     :batch => ""
   }
 
-  values = match rule {
+  values = match rule.condition {
     :required(field) | :range(field, _, _) => describe_field(recipe, field, step)
     :interlock(Interlock { trigger, limited, .. }) =>
       "{describe_field(recipe, trigger, step)} and {describe_field(recipe, limited, step)}"
   }
 
-  "rule {violation.rule + 1}{place}: {values}, but {describe_rule(rule)}"
+  "rule {rule.number}{place}: {values}, but {describe_condition(rule.condition)}"
 }
 
 pub fn list_rules(rules: [Rule]) -> Text {
   var lines = ""
-  for index, rule in rules { lines.add("rule {index + 1}: {describe_rule(rule)}\n") }
+  for rule in rules { lines.add("{describe_rule(rule)}\n") }
   lines
 }
 
-fn describe_rule(rule: Rule) -> Text {
-  match rule {
+pub fn describe_rule(rule: Rule) -> Text {
+  "rule {rule.number}: {describe_condition(rule.condition)}"
+}
+
+fn describe_condition(condition: Condition) -> Text {
+  match condition {
     :required(field) => "{field.label} must be set"
     :range(field, low, high) => "{field.label} must be from {low.text()} to {high.text()}"
     :interlock(Interlock { trigger, above, limited, at_most }) => {

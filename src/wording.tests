@@ -72,7 +72,7 @@ test "even the largest values are shown to six digits" {
 }
 
 fn limits_of(rule: Rule) -> List<(Field, Limit)> {
-  match rule {
+  match rule.condition {
     :required(_) => []
     :range(field, low, high) => [(field, low), (field, high)]
     :interlock(Interlock { trigger, above, limited, at_most }) => [
@@ -97,4 +97,11 @@ test "a value is shown as a published limit only if it's exactly that" {
       }
     }
   }
+}
+
+test "a rule goes by its own number, and not by its position" {
+  rules = [Rule { number: "030", condition: :required(:hold) }]
+  expect list_rules(rules) == "rule 030: hold time must be set\n"
+  expect describe_violation(rules, stoneware(), Violation { rule: 0, step: 1 })
+    .starts_with("rule 030, segment 2: ")
 }
