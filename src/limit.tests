@@ -1,17 +1,9 @@
-import ./samples { set }
-
-fn of(text: Str) -> Limit {
-  for quantity in Quantity.all {
-    return Limit.read(text, quantity) catch _ { continue }
-  }
-
-  panic("that isn't a limit")
-}
+import ./samples { limit_of, set }
 
 // -1, 0 or 1, as the stored value is below, on or above the limit.
 fn side(value: F64, unit: Unit, limit: Str) -> Int {
   working = set(value, unit).to_working() else panic("the value is finite")
-  difference = excess(working, of(limit))
+  difference = excess(working, limit_of(limit))
   if difference < 0 { -1 } else if difference == 0 { 0 } else { 1 }
 }
 
@@ -82,6 +74,8 @@ test side {
 }
 
 test "two limits are compared across units" {
-  expect of("100 °F").is_below(of("38 °C")) and not of("38 °C").is_below(of("100 °F"))
-  expect not of("68 °F").is_below(of("20 °C")) and not of("20 °C").is_below(of("68 °F"))
+  expect limit_of("100 °F").is_below(limit_of("38 °C"))
+    and not limit_of("38 °C").is_below(limit_of("100 °F"))
+  expect not limit_of("68 °F").is_below(limit_of("20 °C"))
+    and not limit_of("20 °C").is_below(limit_of("68 °F"))
 }

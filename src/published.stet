@@ -19,20 +19,21 @@ pub const rules: List<Rule> = required + [
 
   interlock(17, :soak, "1100 °C", :ramp, "5 °C/min"),
   interlock(18, :soak, "1250 °C", :ramp, "2.5 °C/min"),
-  interlock(19, :speed, "600 rpm", :fiber, "0 %"),
-  interlock(20, :speed, "900 rpm", :pore_former, "0 %"),
+  interlock(19, :speed, "600 rpm", :fiber, none),
+  interlock(20, :speed, "900 rpm", :pore_former, none),
 ]
 
 fn range(number: Int, field: Field, low: Str, high: Str) -> Rule {
   Rule { number: "{number}", condition: :range(field, limit_on(field, low), limit_on(field, high)) }
 }
 
-fn interlock(number: Int, trigger: Field, above: Str, limited: Field, at_most: Str) -> Rule {
+// With no `at_most`, the limited field is forbidden.
+fn interlock(number: Int, trigger: Field, above: Str, limited: Field, at_most: Str?) -> Rule {
   condition: Condition = :interlock(Interlock {
     trigger,
     above: limit_on(trigger, above),
     limited,
-    at_most: limit_on(limited, at_most),
+    restriction: if at_most is some(most) { :at_most(limit_on(limited, most)) } else { :forbidden },
   })
 
   Rule { number: "{number}", condition }

@@ -12,16 +12,27 @@ pub type Condition =
   | range(field: Field, low: Limit, high: Limit)  // Both ends are allowed.
   | interlock(Interlock)
 
-// Wherever `trigger` is above its threshold, `limited` has a maximum. The limited field is either
-// in the same step as the trigger, or in the batch, which is there at every step.
-pub data Interlock { trigger: Field, above: Limit, limited: Field, at_most: Limit }
-  where limited.part == trigger.part or limited.part is :batch
+// Wherever `trigger` is above its threshold, `limited` is restricted. The two fields are in the
+// same step, or one is in the batch, which is there at every step.
+pub data Interlock { trigger: Field, above: Limit, limited: Field, restriction: Restriction }
+  where can_tie(trigger, limited)
+
+// `forbidden` means the same as a maximum of 0, in other words.
+pub type Restriction = at_most(Limit) | forbidden
+
+pub fn can_tie(a: Field, b: Field) -> Bool {
+  a != b and (a.part == b.part or a.part is :batch or b.part is :batch)
+}
 
 // The part of a recipe to each of whose steps the rule applies.
 pub fn Rule.part(self) -> Part {
   match @condition {
     :required(field) | :range(field, _, _) => field.part
-    :interlock(interlock) => interlock.trigger.part
+    :interlock(Interlock { trigger, limited, .. }) => if trigger.part is :batch {
+      limited.part
+    } else {
+      trigger.part
+    }
   }
 }
 
@@ -43,7 +54,11 @@ pub fn Rule.is_kept(self, recipe: Recipe, step: Size) -> Bool {
     :interlock(interlock) => {
       :number(trigger) = recipe.reading(interlock.trigger, step) else return false
       :number(limited) = recipe.reading(interlock.limited, step) else return false
-      excess(trigger, interlock.above) <= 0 or excess(limited, interlock.at_most) <= 0
+      if excess(trigger, interlock.above) <= 0 { return true }
+      match interlock.restriction {
+        :at_most(most) => excess(limited, most) <= 0
+        :forbidden => limited.ticks <= 0
+      }
     }
   }
 }

@@ -2,10 +2,19 @@
 import crc
 import half { F16 }
 import sim
+import ./limit { Limit }
 import ./recipe { Additives, Field, Recipe, Segment }
-import ./units { Setpoint, Unit }
+import ./units { Quantity, Setpoint, Unit }
 
 pub fn set(value: F64, unit: Unit) -> Setpoint { Setpoint { value: F16.from_f64(value), unit } }
+
+pub fn limit_of(text: Str) -> Limit {
+  for quantity in Quantity.all {
+    return Limit.read(text, quantity) catch _ { continue }
+  }
+
+  panic("that isn't a limit")
+}
 
 // A recipe that keeps every rule.
 pub fn stoneware() -> Recipe {

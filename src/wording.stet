@@ -59,10 +59,12 @@ fn describe_condition(condition: Condition) -> Text {
   match condition {
     :required(field) => "{field.label} must be set"
     :range(field, low, high) => "{field.label} must be from {low.text()} to {high.text()}"
-    :interlock(Interlock { trigger, above, limited, at_most }) => {
+    :interlock(Interlock { trigger, above, limited, restriction }) => {
       cause = "{trigger.label} above {above.text()}"
-      if at_most.amount == 0 { return "{cause} forbids {limited.label}" }
-      "{cause} limits {limited.label} to {at_most.text()}"
+      match restriction {
+        :at_most(most) => "{cause} limits {limited.label} to {most.text()}"
+        :forbidden => "{cause} forbids {limited.label}"
+      }
     }
   }
 }

@@ -1,7 +1,8 @@
 import half { F16 }
 import ./limit { Limit }
 import ./published
-import ./samples { changed, set, stoneware, units_of }
+import ./rule { Restriction }
+import ./samples { changed, limit_of, set, stoneware, units_of }
 import ./units { Setpoint, Unit }
 
 // What's reported when one field of the sample's second step is changed.
@@ -75,10 +76,10 @@ fn limits_of(rule: Rule) -> List<(Field, Limit)> {
   match rule.condition {
     :required(_) => []
     :range(field, low, high) => [(field, low), (field, high)]
-    :interlock(Interlock { trigger, above, limited, at_most }) => [
-      (trigger, above),
-      (limited, at_most),
-    ]
+    :interlock(Interlock { trigger, above, limited, restriction }) => match restriction {
+      :at_most(most) => [(trigger, above), (limited, most)]
+      :forbidden => [(trigger, above), (limited, limit_of("0 %"))]
+    }
   }
 }
 
@@ -104,4 +105,10 @@ test "a rule goes by its own number, and not by its position" {
   expect list_rules(rules) == "rule 030: hold time must be set\n"
   expect describe_violation(rules, stoneware(), Violation { rule: 0, step: 1 })
     .starts_with("rule 030, segment 2: ")
+}
+
+test "a maximum of 0 isn't reworded as forbidding" {
+  restriction = Restriction.at_most(limit_of("0 %"))
+  interlock = Interlock { trigger: :binder, above: limit_of("3.0 %"), limited: :fiber, restriction }
+  expect describe_condition(:interlock(interlock)) == "binder above 3.0 % limits fiber to 0 %"
 }
