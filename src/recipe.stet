@@ -1,7 +1,11 @@
 // A recipe: a kiln program of segments, a mixer program of stages, and the batch's additives.
+import half { F16 }
 import ./units { Quantity, Setpoint, Working }
 
 must not panic
+
+// Where the first segment starts.
+const room_temperature = Setpoint { value: F16.from_f64(20.0), unit: :celsius }
 
 pub type Part = segment | stage | batch
 
@@ -60,7 +64,18 @@ pub fn Recipe.setpoint(self, field: Field, step: Size) -> Setpoint? {
 pub fn Recipe.reading(self, field: Field, step: Size) -> Reading {
   require field.part is :batch or step < @steps(field.part)
 
-  setpoint = @setpoint(field, step) else return :missing
+  Reading.of(@setpoint(field, step))
+}
+
+// The temperature at which a segment starts.
+pub fn Recipe.start(self, step: Size) -> Setpoint? {
+  require step < @segments.size
+
+  if step == 0 { room_temperature } else { @segments[step - 1].soak }
+}
+
+pub fn Reading.of(stored: Setpoint?) -> Reading {
+  setpoint = stored else return :missing
   working = setpoint.to_working() else return :not_finite(setpoint)
   :number(working)
 }

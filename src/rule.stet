@@ -1,6 +1,7 @@
 // The kinds of rule, and what it takes to keep each.
 import ./limit { Limit, excess }
 import ./recipe { Field, Part, Reading, Recipe }
+import ./units { Working }
 
 must not panic
 
@@ -11,6 +12,7 @@ pub type Condition =
   | required(Field)
   | range(field: Field, low: Limit, high: Limit)  // Both ends are allowed.
   | interlock(Interlock)
+  | band(Band)
 
 // Wherever `trigger` is above its threshold, `limited` is restricted. The two fields are in the
 // same step, or one is in the batch, which is there at every step.
@@ -19,6 +21,12 @@ pub data Interlock { trigger: Field, above: Limit, limited: Field, restriction: 
 
 // `forbidden` means the same as a maximum of 0, in other words.
 pub type Restriction = at_most(Limit) | forbidden
+
+// Limits the ramp of each segment that moves in `direction` through any temperature that's strictly
+// between `low` and `high`.
+pub data Band { direction: Direction, low: Limit, high: Limit, at_most: Limit }
+
+pub type Direction = heating | cooling
 
 pub fn can_tie(a: Field, b: Field) -> Bool {
   a != b and (a.part == b.part or a.part is :batch or b.part is :batch)
@@ -33,6 +41,7 @@ pub fn Rule.part(self) -> Part {
     } else {
       trigger.part
     }
+    :band(_) => :segment
   }
 }
 
@@ -60,6 +69,12 @@ pub fn Rule.is_kept(self, recipe: Recipe, step: Size) -> Bool {
         :forbidden => limited.ticks <= 0
       }
     }
+    :band(band) => {
+      :number(start) = Reading.of(recipe.start(step)) else return false
+      :number(soak) = recipe.reading(:soak, step) else return false
+      :number(ramp) = recipe.reading(:ramp, step) else return false
+      not band.is_entered(start, soak) or excess(ramp, band.at_most) <= 0
+    }
   }
 }
 
@@ -67,5 +82,15 @@ pub spec fn Rule.reads(self, field: Field) -> Bool {
   match @condition {
     :required(own) | :range(own, _, _) => field == own
     :interlock(interlock) => field == interlock.trigger or field == interlock.limited
+    :band(_) => field is :soak | :ramp
   }
+}
+
+fn Band.is_entered(self, start: Working, soak: Working) -> Bool {
+  (cold, hot) = match @direction {
+    :heating => (start, soak)
+    :cooling => (soak, start)
+  }
+
+  cold.ticks < hot.ticks and excess(cold, @high) < 0 and excess(hot, @low) > 0
 }

@@ -1,4 +1,5 @@
-import ./samples { changed, limit_of, set, stoneware }
+import ./recipe { Segment }
+import ./samples { band, changed, limit_of, set, stoneware }
 
 // The segments or stages, from 1, at which a recipe breaks the condition.
 fn broken_at(condition: Condition, recipe: Recipe) -> List<Int> {
@@ -31,4 +32,57 @@ test "an interlock between two additives is checked once" {
 test "two kiln fields are only tied within one segment" {
   expect broken_at(tie(:hold, "1000 s", :soak, "600 °C"), stoneware()) == []
   expect broken_at(tie(:hold, "899 s", :soak, "600 °C"), stoneware()) == [2]
+}
+
+// A kiln program that goes to each of these temperatures, in °C, at 5 °C/min.
+fn firing(soaks: [F64]) -> Recipe {
+  first = stoneware().segments[0]
+  segments = soaks.map(soak => Segment { ..first, soak: set(soak, :celsius) })
+  Recipe { ..stoneware(), segments }
+}
+
+fn quartz(direction: Direction) -> Condition { band(direction, "550 °C", "1112 °F", "2 °C/min") }
+
+test "a segment is limited if it moves the rule's way through any part of the band" {
+  temperatures: List<F64> = [500.0, 550.0, 550.5, 570.0, 599.5, 600.0, 700.0]
+  for start in temperatures {
+    for soak in temperatures {
+      // The kiln is walked a quarter of a degree at a time.
+      var is_inside = false, now = min(start, soak) + 0.25
+      while now < max(start, soak) {
+        if 550.0 < now < 600.0 { is_inside = true }
+        now += 0.25
+      }
+
+      recipe = firing([start, soak])
+      expect broken_at(quartz(:heating), recipe).has(2) == (is_inside and soak > start)
+      expect broken_at(quartz(:cooling), recipe).has(2) == (is_inside and soak < start)
+    }
+  }
+}
+
+test "the first segment starts at 20 °C" {
+  expect broken_at(band(:heating, "0 °C", "68 °F", "2 °C/min"), firing([100.0])) == []
+  expect broken_at(band(:heating, "0 °C", "68.0001 °F", "2 °C/min"), firing([100.0])) == [1]
+  expect broken_at(band(:cooling, "19.9999 °C", "30 °C", "2 °C/min"), firing([10.0])) == [1]
+}
+
+test "a band's limit is itself allowed" {
+  expect broken_at(band(:heating, "550 °C", "600 °C", "0.15 °F/s"), firing([700.0])) == []
+  expect broken_at(band(:heating, "550 °C", "600 °C", "0.1499 °F/s"), firing([700.0])) == [1]
+}
+
+test "the same soak in another unit neither heats nor cools" {
+  recipe = changed(firing([560.0, 560.0]), :soak, 1, set(1040.0, :fahrenheit))
+  expect not broken_at(quartz(each(Direction.all)), recipe).has(2)
+}
+
+test "a start, soak or ramp that isn't a number breaks the rule, even far from the band" {
+  (rule, recipe) = (quartz(each(Direction.all)), firing([100.0, 100.0, 100.0]))
+  odd = each(F64.infinity(), -F64.infinity(), F64.nan())
+  expect broken_at(rule, changed(recipe, :soak, 0, set(odd, :celsius))) == [1, 2]
+  expect broken_at(rule, changed(recipe, :soak, 1, none)) == [2, 3]
+  expect broken_at(rule, changed(recipe, :ramp, 0, set(odd, :celsius_per_minute))) == [1]
+  expect broken_at(rule, changed(recipe, :ramp, 1, none)) == [2]
+  expect broken_at(rule, changed(recipe, :hold, 1, none)) == []
 }

@@ -4,6 +4,7 @@ import half { F16 }
 import sim
 import ./limit { Limit }
 import ./recipe { Additives, Field, Recipe, Segment }
+import ./rule { Band, Condition, Direction }
 import ./units { Quantity, Setpoint, Unit }
 
 pub fn set(value: F64, unit: Unit) -> Setpoint { Setpoint { value: F16.from_f64(value), unit } }
@@ -14,6 +15,10 @@ pub fn limit_of(text: Str) -> Limit {
   }
 
   panic("that isn't a limit")
+}
+
+pub fn band(direction: Direction, low: Str, high: Str, at_most: Str) -> Condition {
+  :band(Band { direction, low: limit_of(low), high: limit_of(high), at_most: limit_of(at_most) })
 }
 
 // A recipe that keeps every rule.

@@ -1,8 +1,8 @@
 // Puts rules and violations into words.
 import ./check { Violation }
-import ./recipe { Field, Recipe }
-import ./rule { Condition, Interlock, Rule }
-import ./units { Working }
+import ./recipe { Field, Reading, Recipe }
+import ./rule { Band, Condition, Interlock, Rule }
+import ./units { Setpoint, Working }
 
 must only panic explicitly
 
@@ -40,6 +40,10 @@ pub fn describe_violation(rules: [Rule], recipe: Recipe, violation: Violation) -
     :required(field) | :range(field, _, _) => describe_field(recipe, field, step)
     :interlock(Interlock { trigger, limited, .. }) =>
       "{describe_field(recipe, trigger, step)} and {describe_field(recipe, limited, step)}"
+    :band(_) => {
+      start = describe_setpoint("start temperature", recipe.start(step))
+      "{start}, {describe_field(recipe, :soak, step)} and {describe_field(recipe, :ramp, step)}"
+    }
   }
 
   "rule {rule.number}{place}: {values}, but {describe_condition(rule.condition)}"
@@ -66,17 +70,24 @@ fn describe_condition(condition: Condition) -> Text {
         :forbidden => "{cause} forbids {limited.label}"
       }
     }
+    :band(Band { direction, low, high, at_most }) =>
+      "{direction.name} between {low.text()} and {high.text()} limits ramp rate to {at_most.text()}"
   }
 }
 
 fn describe_field(recipe: Recipe, field: Field, step: Size) -> Text {
   require field.part is :batch or step < recipe.steps(field.part)
-  claim if recipe.setpoint(field, step) is none { result == "{field.label} is missing" }
-  claim if recipe.setpoint(field, step)?.to_working() is some(working) {
-    result == "{field.label} is {describe_number(working)}"
+
+  describe_setpoint(field.label, recipe.setpoint(field, step))
+}
+
+fn describe_setpoint(label: Str, stored: Setpoint?) -> Text {
+  claim if stored is none { result == "{label} is missing" }
+  claim if stored?.to_working() is some(working) {
+    result == "{label} is {describe_number(working)}"
   }
 
-  value = match recipe.reading(field, step) {
+  value = match Reading.of(stored) {
     :missing => "missing"
     :not_finite(setpoint) => if setpoint.value.to_f32().is_nan() {
       "not a number"
@@ -86,7 +97,7 @@ fn describe_field(recipe: Recipe, field: Field, step: Size) -> Text {
     :number(working) => describe_number(working)
   }
 
-  "{field.label} is {value}"
+  "{label} is {value}"
 }
 
 // The value as the panel stores it, and then in the working unit if that's another.

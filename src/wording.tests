@@ -2,8 +2,8 @@ import half { F16 }
 import ./limit { Limit }
 import ./published
 import ./rule { Restriction }
-import ./samples { changed, limit_of, set, stoneware, units_of }
-import ./units { Setpoint, Unit }
+import ./samples { band, changed, limit_of, set, stoneware, units_of }
+import ./units { Unit }
 
 // What's reported when one field of the sample's second step is changed.
 fn report(field: Field, to: Setpoint?) -> Text {
@@ -80,6 +80,7 @@ fn limits_of(rule: Rule) -> List<(Field, Limit)> {
       :at_most(most) => [(trigger, above), (limited, most)]
       :forbidden => [(trigger, above), (limited, limit_of("0 %"))]
     }
+    :band(Band { low, high, at_most, .. }) => [(:soak, low), (:soak, high), (:ramp, at_most)]
   }
 }
 
@@ -111,4 +112,14 @@ test "a maximum of 0 isn't reworded as forbidding" {
   restriction = Restriction.at_most(limit_of("0 %"))
   interlock = Interlock { trigger: :binder, above: limit_of("3.0 %"), limited: :fiber, restriction }
   expect describe_condition(:interlock(interlock)) == "binder above 3.0 % limits fiber to 0 %"
+}
+
+test "a heating or cooling rule names where the segment starts" {
+  rules = [Rule { number: "31", condition: band(:cooling, "550 °C", "1112 °F", "2 °C/min") }]
+  recipe = changed(stoneware(), :soak, 0, set(932.0, :fahrenheit))
+  expect describe_violation(rules, recipe, Violation { rule: 0, step: 0 })
+    == "rule 31, segment 1: start temperature is 20 °C, soak temperature is 932 °F (500 °C) and ramp "
+      + "rate is 5 °C/min, but cooling between 550 °C and 1112 °F limits ramp rate to 2 °C/min"
+  expect describe_violation(rules, recipe, Violation { rule: 0, step: 1 })
+    .contains(": start temperature is 932 °F (500 °C), soak temperature is 2232 °F")
 }
