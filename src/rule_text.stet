@@ -20,6 +20,10 @@ pub table BadRule | message: Str {
   not_an_additive | "only an additive can be forbidden"
 }
 
+BadRule is Shown {
+  fn text(self) -> Text { @message }
+}
+
 // Returns the value of the rule's number, and the rule.
 pub fn read(line: Str) -> (Int, Rule) fails BadRule | BadLimit {
   (digits, words) = split(after("rule ", line), ": ")

@@ -7,6 +7,19 @@ import ./recipe { Additives, Field, Recipe, Segment }
 import ./rule { Band, Condition, Direction }
 import ./units { Quantity, Setpoint, Unit }
 
+// The least that a plant's file can hold.
+pub const ranges: Text = """
+  rule 9: ramp rate must be from 0.1 °C/min to 27 °F/min
+  rule 10: soak temperature must be from 68 °F to 2372 °F
+  rule 11: hold time must be from 0 s to 720 min
+  rule 12: mixer speed must be from 10 rpm to 1500 rpm
+  rule 13: deflocculant must be from 0 % to 0.3001 %
+  rule 14: binder must be from 0 % to 5 %
+  rule 15: fiber must be from 0 % to 3 %
+  rule 16: pore former must be from 0 % to 20 %
+
+  """
+
 pub fn set(value: F64, unit: Unit) -> Setpoint { Setpoint { value: F16.from_f64(value), unit } }
 
 pub fn limit_of(text: Str) -> Limit {

@@ -1,0 +1,71 @@
+import ./rule_text { BadRule }
+import ./samples { ranges }
+
+fn problem(bytes: [u8]) -> Text {
+  _ = parse(bytes) catch e { return "{e}" }
+  "none"
+}
+
+const required = wording.list_rules(published.required)
+
+test "the built-in rules' listing reads back as the built-in rules" {
+  expect parse(wording.list_rules(published.rules)) == published.rules
+}
+
+test "rules 1 to 8 come first, whichever of them the file gives" {
+  for chosen in 0..256 {
+    var given = ""
+    for index, line in required.lines() {
+      if (chosen >> index) % 2 == 1 { given.add("{line}\n") }
+    }
+
+    expect wording.list_rules(parse(given + ranges)) == required + ranges
+  }
+}
+
+test "a byte-order mark, padding, empty lines and comments are ignored" {
+  padded = "\u{feff} # rule 1: no\r\n\n\r \t" + ranges.replace("\n", " \r\t\r\n\t#\n\r ")
+  expect parse(padded) == parse(ranges)
+  expect parse(ranges.trim_end()) == parse(ranges)
+}
+
+test "nothing else is ignored" {
+  odd = each("\u{feff}", "\u{feff}# a", "\u{a0}", "\u{b}", "\u{c}", "\u{0}", "// a")
+  expect problem("\n{odd}\n{ranges}").starts_with("line 2: ")
+  expect problem("\u{feff}{odd}\n{ranges}").starts_with("line 1: ")
+  expect problem(ranges.replace_first("\n", each("\r", " # a\n"))).starts_with("line 1: ")
+}
+
+test "the first bad line is named, counting every line" {
+  latin_1: List<u8> = ['#', 0xb0, 'C', '\n']
+  expect problem(concat(["# a\n\n", latin_1, "what\n", ranges])) == "line 3: this isn't UTF-8"
+  expect problem(concat(["\r\nwhat\n", latin_1])) == "line 2: {BadRule.unknown_form.message}"
+  expect problem(ranges.replace("720 min", "720 °C"))
+    == "line 3: expected a space and then min or s after the limit's number"
+}
+
+test "the numbers must rise" {
+  number = each("9", "16", "016")
+  expect problem("{ranges}rule {number}: binder must be from 0 % to 1 %")
+    .starts_with("line 9: the numbers must rise")
+  expect problem("{ranges}rule 3: hold time must be set")
+    == "line 9: the numbers must rise, but rule 3 follows rule 16"
+  expect problem("rule 3: hold time must be set\n".repeat(2) + ranges).starts_with("line 2: ")
+}
+
+test "the first field that has no range is named" {
+  field = each(Field.all)
+  kept = ranges.lines().filter(line => not line.contains(field.label) and not line.contains("pore"))
+  expect problem(kept.join("\n") + "\nrule 17: pore former above 1 % forbids fiber")
+    == "{field.label} has no range"
+}
+
+expect problem("") == "ramp rate has no range"
+
+test "a file is refused if its listing couldn't be given back" {
+  zeros = "0".repeat(max_size - required.size - ranges.size)
+  fitting = parse(ranges.replace("720 min", "{zeros}720 min"))
+  expect wording.list_rules(fitting).size == max_size
+  expect parse(wording.list_rules(fitting)) == fitting
+  expect parse(ranges.replace("720 min", "0{zeros}720 min")) fails :listing_too_large
+}
