@@ -1,24 +1,31 @@
 // What's reported when the panel left a field blank. It's stated on the recipe's own fields, and
 // without the rules' way of looking them up, so that a slip in that can't hide.
 import ./check { Violation }
-import ./published
 import ./recipe { Field, Recipe }
+import ./rule { Rule }
 
 // Whatever else is wrong with the recipe, the quick check stops at a field that really is blank.
-pub proof fn blank_is_found_first(recipe: Recipe, field: Field, step: Size) {
+pub proof fn blank_is_found_first(rules: [Rule], recipe: Recipe, field: Field, step: Size) {
+  require begins_with_required(rules)
   require is_blank(recipe, field, step)
-  claim check.first_violation(published.rules, recipe) is some(first)
-    and required_by(first) is some(named)
+  claim check.first_violation(rules, recipe) is some(first)
+    and required_by(rules, first) is some(named)
     and is_blank(recipe, named, first.step)
 }
 
 // The full pass finds a field missing exactly where it's blank.
-pub proof fn every_blank_is_found(recipe: Recipe, field: Field, step: Size) {
-  claim is_blank(recipe, field, step) == any violation in check.full_pass(published.rules, recipe) {
-    required_by(violation) == field and violation.step == step
+pub proof fn every_blank_is_found(rules: [Rule], recipe: Recipe, field: Field, step: Size) {
+  require begins_with_required(rules)
+  claim is_blank(recipe, field, step) == any violation in check.full_pass(rules, recipe) {
+    required_by(rules, violation) == field and violation.step == step
   }
 
-  prove published.rules[Int(field)].condition == :required(field)
+  prove rules[Int(field)].condition == :required(field)
+}
+
+// The first eight rules say that each field must be set.
+pub spec fn begins_with_required(rules: [Rule]) -> Bool {
+  rules.size >= 8 and every i in 0..8 { rules[i].condition is :required(field) and Int(field) == i }
 }
 
 pub spec fn is_blank(recipe: Recipe, field: Field, step: Int) -> Bool {
@@ -35,10 +42,6 @@ pub spec fn is_blank(recipe: Recipe, field: Field, step: Int) -> Bool {
 }
 
 // The field that has to be set, if that's the kind of rule that was broken.
-pub spec fn required_by(violation: Violation) -> Field? {
-  if published.rules.get(violation.rule)?.condition is some(:required(field)) {
-    field
-  } else {
-    none
-  }
+pub spec fn required_by(rules: [Rule], violation: Violation) -> Field? {
+  if rules.get(violation.rule)?.condition is some(:required(field)) { field } else { none }
 }

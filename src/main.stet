@@ -2,7 +2,9 @@ import cli
 import io
 import system
 import ./panel_file
+import ./plant_file
 import ./published
+import ./rule { Rule }
 import ./verdict { Extent, Verdict }
 import ./wording
 
@@ -14,14 +16,15 @@ data Options {
   paths: List<cli.File>,  // a panel's export file, or a folder of them
   all: Bool,              // report every violation, and not just the first
   rules: Bool,            // list the rules in their published order
+  plant: cli.File?,       // use this file's rules in place of the built-in ranges and interlocks
 } where rules == paths.is_empty(), "give either a PATH to check or --rules"
 
-Options is cli.Cli { paths as "PATH" }
+Options is cli.Cli { paths as "PATH", plant as "--plant FILE" }
 
 data Outcome { name: Text, verdict: Verdict }
 
 // Reports on a file or a folder, and returns the exit code for it.
-fn check_path(operand: cli.File, extent: Extent) -> u8 {
+fn check_path(rules: [Rule], operand: cli.File, extent: Extent) -> u8 {
   // A path is never passed over in silence.
   claim if succeeds { report returned _ }
   claim if succeeds { is_exit_code(result) }
@@ -30,15 +33,15 @@ fn check_path(operand: cli.File, extent: Extent) -> u8 {
   name = operand.text()
   path = operand.path()
   stat = io.stat(path) catch e { return report(unreadable(name, e)) }
-  if stat?.kind == :folder { return check_folder(name, path, extent) }
+  if stat?.kind == :folder { return check_folder(rules, name, path, extent) }
 
   bytes = io.read(path, panel_file.max_size) catch e { return report(unreadable(name, e)) }
-  report(Outcome { name, verdict: verdict.judge(bytes, extent) })
+  report(Outcome { name, verdict: verdict.judge(rules, bytes, extent) })
 }
 
 // Accounts for every name below the folder, so that no recipe is skipped without a word. It doesn't
 // use `walk`, where one entry that can't be looked up would hide the others beside it.
-fn check_folder(name: Str, path: Path, extent: Extent) -> u8 {
+fn check_folder(rules: [Rule], name: Str, path: Path, extent: Extent) -> u8 {
   claim if succeeds { report returned _ }
   claim if succeeds { is_exit_code(result) }
   claim if succeeds and has_disk_failed() { result == 2 }
@@ -54,7 +57,7 @@ fn check_folder(name: Str, path: Path, extent: Extent) -> u8 {
         continue
       }
 
-      Outcome { name: prefix + below, verdict: verdict.judge(bytes, extent) }
+      Outcome { name: prefix + below, verdict: verdict.judge(rules, bytes, extent) }
     } catch e {
       unreadable(prefix + below, e)
     }
@@ -98,9 +101,9 @@ fn report(outcome: Outcome) -> u8 {
 }
 
 // Returns the exit code.
-fn run(options: Options) -> u8 {
-  claim before verdict.judge(_, given) { (given is :every_violation) == options.all }
-  claim before verdict.judge(bytes, _) {
+fn run(rules: [Rule], options: Options) -> u8 {
+  claim before verdict.judge(_, _, given) { (given is :every_violation) == options.all }
+  claim before verdict.judge(_, bytes, _) {
     (last io.read returned contents and contents == bytes)
       or (last io.Folder.read returned contents and contents == bytes)
   }
@@ -126,14 +129,14 @@ fn run(options: Options) -> u8 {
   // No verdict is made up, except that a file is unreadable if the disk failed or a folder is
   // empty.
   claim before report(outcome) {
-    (last verdict.judge(_, _) returned judged and judged == outcome.verdict)
+    (last verdict.judge(_, _, _) returned judged and judged == outcome.verdict)
       or (outcome.verdict is :unreadable(_)
         and (has_disk_failed() or last io.Folder.list_names returned []))
   }
 
   // No verdict is dropped.
   claim if succeeds {
-    after verdict.judge(_, _) returned judged {
+    after verdict.judge(_, _, _) returned judged {
       any report(outcome) returned _ { outcome.verdict == judged }
     }
   }
@@ -142,22 +145,34 @@ fn run(options: Options) -> u8 {
   claim if succeeds { is_exit_code(result) }
   claim if succeeds and has_disk_failed() { result == 2 }
   claim if succeeds and result == 0 {
-    every verdict.judge(_, _) returned judged { judged is :passed }
+    every verdict.judge(_, _, _) returned judged { judged is :passed }
   }
 
   if options.rules {
-    io.with_stdout(add => add(wording.list_rules(published.rules)))
+    io.with_stdout(add => add(wording.list_rules(rules)))
     return 0
   }
 
   extent: Extent = if options.all { :every_violation } else { :first_violation }
   var worst: u8 = 0
-  for operand in options.paths { worst = max(worst, check_path(operand, extent)) }
+  for operand in options.paths { worst = max(worst, check_path(rules, operand, extent)) }
   worst
 }
 
+// Runs the command under the plant's rules, or else the built-in ones, and returns the exit code.
+fn run_with_chosen_rules(options: Options) -> u8 {
+  file = options.plant else return run(published.rules, options)
+  bytes = io.read(file.path(), plant_file.max_size) catch e { return refuse(file, "{e.reason}") }
+  rules = plant_file.parse(bytes) catch e { return refuse(file, "{e}") }
+  run(rules, options)
+}
+
+fn refuse(plant: cli.File, reason: Str) -> u8 {
+  io.report(2, "recipe-check: {escaped(plant.text())}: {system.unquoted_line(reason)}")
+}
+
 spec fn is_report_up_to_date() -> Bool {
-  after verdict.judge(_, _) returned _ { report returned _ }
+  after verdict.judge(_, _, _) returned _ { report returned _ }
 }
 
 // Reading a name is how a subfolder is found, so that failure doesn't count.
@@ -177,6 +192,9 @@ spec fn is_exit_code(code: u8) -> Bool {
 }
 
 fn main() -> u8 {
-  options = cli.read<Options>("recipe-check") catch e { return cli.report(e) }
-  run(options) catch e { io.report(3, "recipe-check: the output is incomplete: {e}") }
+  // Otherwise a second `--plant` would silently drop the first one's rules.
+  options = cli.read<Options>("recipe-check", reject_repeats: true) catch e { return cli.report(e) }
+  run_with_chosen_rules(options) catch e {
+    io.report(3, "recipe-check: the output is incomplete: {e}")
+  }
 }

@@ -3,7 +3,8 @@ import codec
 import sim
 import system
 import server/scenarios { CommandResult, run_command, start_command, write_file }
-import ./samples { changed, export, set, stoneware }
+import ./recipe { Additives, Recipe, Segment }
+import ./samples { changed, export, ranges, set, stoneware }
 
 const too_hot = "rule 10, segment 2: soak temperature is 2400 °F (1315.56 °C), "
   + "but soak temperature must be from 20 °C to 1300 °C"
@@ -183,5 +184,156 @@ test "a reader that goes away ends the tool with 141" with scenarios {
     process = start_command("good")
     process.close_output()
     expect process.wait_for_exit(1m) == 141
+  })
+}
+
+const quartz = "heating between 550 °C and 1112 °F limits ramp rate to 2 °C/min"
+
+const line_2 = ranges
+  + "rule 20: binder above 3 % limits ramp rate to 2 °C/min\n"
+  + "rule 21: mixer speed above 600 rpm forbids fiber\n"
+  + "rule 30: {quartz}\n"
+  + "rule 31: cooling between 1100 °C and 1300 °C limits ramp rate to 3 °C/min\n"
+
+// Each segment is a ramp in °C/min, a soak in °C and a hold in minutes.
+fn firing(segments: [(F64, F64, F64)]) -> Recipe {
+  Recipe {
+    segments: segments.map(((ramp, soak, hold)) => Segment {
+      ramp: set(ramp, :celsius_per_minute),
+      soak: set(soak, :celsius),
+      hold: set(hold, :minutes),
+    }),
+    speeds: [set(200.0, :rpm)],
+    additives: Additives {
+      ..stoneware().additives,
+      binder: set(1.0, :percent),
+      fiber: set(0.0, :percent),
+    },
+  }
+}
+
+fn with_plant(plant: Str, scene: fn()) {
+  with_tool(() => {
+    write_file("plant.txt", plant)
+    scene()
+  })
+}
+
+test "--rules lists rules 1 to 8, and then the plant's as they were written" with scenarios {
+  last = "rule 999: soak temperature above 2012.50 °F limits ramp rate to 0.075 °F/s"
+  plant = "\u{feff}# Line 2, revision C\r\nrule 3: hold time must be set\r\n\r\n"
+    + ranges.replace("\n", "\r\n")
+    + "  # Quartz inversion\r\n\trule 30: {quartz}  \r\n{last}"
+  with_plant(plant, () => {
+    required = run_command("--rules").stdout.lines()[..8].join("\n")
+    stdout = "{required}\n{ranges}rule 30: {quartz}\n{last}\n"
+    expect run_command("--plant plant.txt --rules") == CommandResult { stdout }
+  })
+}
+
+test "a plant's rules replace the built-in ones, in a folder too" with scenarios {
+  with_plant(line_2, () => {
+    write_file("kilns/anneal", export(firing([(2.0, 560.0, 10.0), (0.125, 460.0, 12.0)])))
+    write_file("kilns/hot", export(firing([(2.0, 1100.0, 10.0), (2.0, 1310.0, 50.0)])))
+    write_file("kilns/limit", export(firing([(2.0, 1100.0, 10.0), (6.0, 1300.0, 0.0)])))
+    write_file("kilns/notes.txt", "not a recipe\n")
+    stdout = "kilns/anneal: ok\n"
+      + "kilns/hot: rule 10, segment 2: soak temperature is 1310 °C, "
+      + "but soak temperature must be from 68 °F to 2372 °F\n"
+      + "kilns/limit: ok\n"
+      + "kilns/notes.txt: unreadable: not a panel export file\n"
+    expect run_command("--plant plant.txt kilns") == CommandResult { exit_code: 2, stdout }
+  })
+}
+
+test "heating through a band is limited, but not touching it or cooling" with scenarios {
+  with_plant(line_2, () => {
+    through = firing([(5.0, 500.0, 10.0), (3.0, 1030.0, 12.0)])
+    write_file("through", export(changed(through, :soak, 0, set(932.0, :fahrenheit))))
+    write_file("from-cold", export(firing([(12.0, 560.0, 16.0)])))
+    touching = firing([
+      (10.0, 550.0, 10.0),
+      (2.0, 573.0, 10.0),
+      (10.0, 573.0, 10.0),
+      (2.0, 600.0, 10.0),
+      (10.0, 1030.0, 96.0),
+    ])
+    write_file("touching", export(changed(touching, :soak, 3, set(1112.0, :fahrenheit))))
+    write_file("down", export(firing([(2.0, 1100.0, 10.0), (10.0, 100.0, 12.0)])))
+    stdout = "through: rule 30, segment 2: start temperature is 932 °F (500 °C), "
+      + "soak temperature is 1030 °C and ramp rate is 3 °C/min, but {quartz}\n"
+      + "from-cold: rule 30, segment 1: start temperature is 20 °C, "
+      + "soak temperature is 560 °C and ramp rate is 12 °C/min, but {quartz}\n"
+      + "touching: ok\ndown: ok\n"
+    expect run_command("--plant plant.txt through from-cold touching down")
+      == CommandResult { exit_code: 1, stdout }
+  })
+}
+
+test "--all lists each of a plant's rules at each step that breaks it" with scenarios {
+  with_plant(line_2, () => {
+    var crash = firing([(2.0, 1100.0, 10.0), (2.5, 1300.0, 10.0), (12.0, 900.0, 10.0)])
+    crash.speeds.push(set(700.0, :rpm))
+    crash.additives.binder = set(4.0, :percent)
+    crash.additives.fiber = set(1.0, :percent)
+    write_file("crash", export(crash))
+    binder = "but binder above 3 % limits ramp rate to 2 °C/min"
+    stdout = "crash: rule 20, segment 2: binder is 4 % and ramp rate is 2.5 °C/min, {binder}\n"
+      + "crash: rule 20, segment 3: binder is 4 % and ramp rate is 12 °C/min, {binder}\n"
+      + "crash: rule 21, stage 2: mixer speed is 700 rpm and fiber is 1 %, "
+      + "but mixer speed above 600 rpm forbids fiber\n"
+      + "crash: rule 31, segment 3: start temperature is 1300 °C, soak temperature is 900 °C and "
+      + "ramp rate is 12 °C/min, but cooling between 1100 °C and 1300 °C limits ramp rate to 3 °C/min\n"
+    expect run_command("--all --plant plant.txt crash") == CommandResult { exit_code: 1, stdout }
+  })
+}
+
+test "a missing soak comes first, and breaks a band on both sides of it" with scenarios {
+  with_plant("{ranges}rule 30: {quartz}\n", () => {
+    recipe = firing([(1.0, 0.0, 10.0), (1.0, 900.0, 10.0)])
+    write_file("blank", export(changed(recipe, :soak, 0, none)))
+    stdout = "blank: rule 2, segment 1: soak temperature is missing, "
+      + "but soak temperature must be set\n"
+      + "blank: rule 10, segment 1: soak temperature is missing, "
+      + "but soak temperature must be from 68 °F to 2372 °F\n"
+      + "blank: rule 30, segment 1: start temperature is 20 °C, soak temperature is missing "
+      + "and ramp rate is 1 °C/min, but {quartz}\n"
+      + "blank: rule 30, segment 2: start temperature is missing, soak temperature is 900 °C "
+      + "and ramp rate is 1 °C/min, but {quartz}\n"
+    expect run_command("--all --plant plant.txt blank") == CommandResult { exit_code: 1, stdout }
+  })
+}
+
+test "a bad plant's file checks nothing, and is named with its fault" with scenarios {
+  forbids = "rule 21: mixer speed above 600 rpm forbids fiber\n"
+  (plant, reason) = each(
+    (
+      "# Line 2\n\n" + ranges.replace("720 min", "720 °C") + "rule 5: no such rule\n",
+      "line 5: expected a space and then min or s after the limit's number",
+    ),
+    (
+      ranges + forbids + "rule 21: binder above 3 % limits ramp rate to 2 °C/min\n",
+      "line 10: the numbers must rise, but rule 21 follows rule 21",
+    ),
+    (
+      ranges.replace("rule 15: fiber must be from 0 % to 3 %\n", "") + forbids,
+      "fiber has no range",
+    ),
+  )
+
+  with_plant(plant, () => {
+    expect run_command("--plant plant.txt {each("good", "--all good", "--rules")}")
+      == CommandResult { exit_code: 2, stderr: "recipe-check: plant.txt: {reason}\n" }
+  })
+}
+
+test "a plant's file that's absent or given twice checks nothing" with scenarios {
+  with_plant(ranges, () => {
+    expect run_command("--plant absent good")
+      == CommandResult { exit_code: 2, stderr: "recipe-check: absent: no such file or folder\n" }
+    stderr = "recipe-check: --plant was given twice (see --help)\n"
+    expect run_command("--plant plant.txt --plant plant.txt good")
+      == CommandResult { exit_code: 2, stderr }
+    expect run_command("--all --all good") == CommandResult { stdout: "good: ok\n" }
   })
 }

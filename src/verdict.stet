@@ -4,6 +4,7 @@ import ./check { Violation }
 import ./panel_file
 import ./published
 import ./recipe { Field }
+import ./rule { Rule }
 import ./safety
 import ./wording
 
@@ -13,61 +14,67 @@ pub type Verdict = passed | failed(violations: List<Text>) | unreadable(reason: 
 
 pub type Extent = first_violation | every_violation
 
-pub fn judge(bytes: [u8], extent: Extent) -> Verdict {
-  // A damaged file never passes, and any other passes exactly when it's safe.
-  claim (result is :passed) == (panel_file.decode(bytes) returns recipe and safety.is_safe(recipe))
+pub fn judge(rules: [Rule], bytes: [u8], extent: Extent) -> Verdict {
+  // A damaged file never passes. Under the built-in rules, any other passes exactly when it's safe.
+  claim if rules == published.rules {
+    (result is :passed) == (panel_file.decode(bytes) returns recipe and safety.is_safe(recipe))
+  }
+
   claim (result is :unreadable(_)) == not panel_file.is_well_formed(bytes)
 
   // The report is the full pass's violations in order: just the first, or all of them.
   claim if panel_file.decode(bytes) returns recipe
-      and check.full_pass(published.rules, recipe) returns all
+      and check.full_pass(rules, recipe) returns all
       and result is :failed(lines) {
     1 <= lines.size <= all.size
       and lines.size == (if extent is :first_violation { 1 } else { all.size })
-      and every i, line in lines {
-        line == wording.describe_violation(published.rules, recipe, all[i])
-      }
+      and every i, line in lines { line == wording.describe_violation(rules, recipe, all[i]) }
   }
 
   proof safety.file_passes_exactly_when_safe(bytes)
   recipe = panel_file.decode(bytes) catch damage { return :unreadable("{damage}") }
   violations: List<Violation> = match extent {
-    :first_violation => if check.first_violation(published.rules, recipe) is some(first) {
+    :first_violation => if check.first_violation(rules, recipe) is some(first) {
       [first]
     } else {
       []
     }
-    :every_violation => check.full_pass(published.rules, recipe)
+    :every_violation => check.full_pass(rules, recipe)
   }
 
   if violations.is_empty() { return :passed }
-  :failed(
-    violations.map(violation => wording.describe_violation(published.rules, recipe, violation))
-  )
+  :failed(violations.map(violation => wording.describe_violation(rules, recipe, violation)))
 }
 
 // Stopping early changes nothing but the length of the report.
-pub proof fn quick_report_begins_the_full_one(bytes: [u8]) {
-  claim match judge(bytes, :every_violation) {
-    :failed(all) => judge(bytes, :first_violation) is :failed(quick)
+pub proof fn quick_report_begins_the_full_one(rules: [Rule], bytes: [u8]) {
+  claim match judge(rules, bytes, :every_violation) {
+    :failed(all) => judge(rules, bytes, :first_violation) is :failed(quick)
       and quick.size == 1
       and all.first() == quick[0]
-    else => judge(bytes, :first_violation) == judge(bytes, :every_violation)
+    else => judge(rules, bytes, :first_violation) == judge(rules, bytes, :every_violation)
   }
 }
 
 // With or without `--all`, a report on a file with a blank field begins with a missing field.
-pub proof fn blank_is_reported_first(bytes: [u8], extent: Extent, field: Field, step: Size) {
+pub proof fn blank_is_reported_first(
+  rules: [Rule],
+  bytes: [u8],
+  extent: Extent,
+  field: Field,
+  step: Size,
+) {
+  require blanks.begins_with_required(rules)
   claim if panel_file.decode(bytes) returns recipe and blanks.is_blank(recipe, field, step) {
-    judge(bytes, extent) is :failed(lines)
-      and check.first_violation(published.rules, recipe) is some(first)
-      and blanks.required_by(first) is some(named)
+    judge(rules, bytes, extent) is :failed(lines)
+      and check.first_violation(rules, recipe) is some(first)
+      and blanks.required_by(rules, first) is some(named)
       and blanks.is_blank(recipe, named, first.step)
-      and lines.first() == wording.describe_violation(published.rules, recipe, first)
+      and lines.first() == wording.describe_violation(rules, recipe, first)
       and lines[0].contains("{named.label} is missing")
   }
 
   if panel_file.decode(bytes) returns recipe and blanks.is_blank(recipe, field, step) {
-    blanks.blank_is_found_first(recipe, field, step)
+    blanks.blank_is_found_first(rules, recipe, field, step)
   }
 }

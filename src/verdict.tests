@@ -2,12 +2,12 @@ import ./samples { any_recipe, changed, export, set, stoneware, units_of }
 
 test "the quick report is the first line of the full one" (_run: u16) {
   bytes = export(any_recipe())
-  expected: Verdict = match judge(bytes, :every_violation) {
+  expected: Verdict = match judge(published.rules, bytes, :every_violation) {
     :failed(lines) => :failed([lines[0]])
     else => :passed
   }
 
-  expect judge(bytes, :first_violation) == expected
+  expect judge(published.rules, bytes, :first_violation) == expected
 }
 
 test "one blank is reported first, though every other field is out of range" {
@@ -20,6 +20,6 @@ test "one blank is reported first, though every other field is out of range" {
   }
 
   bytes = export(changed(recipe, blank, recipe.steps(blank.part) - 1, none))
-  expect judge(bytes, each(Extent.all)) is :failed(lines)
+  expect judge(published.rules, bytes, each(Extent.all)) is :failed(lines)
     and lines[0].ends_with(": {blank.label} is missing, but {blank.label} must be set")
 }
