@@ -1,6 +1,8 @@
 #!/usr/bin/env python3
-# Runs the built program, $PROGRAM, on a nightly archive and on the largest file, and compares
-# every line of its report with a model that uses Python's own 16-bit floats and exact fractions.
+# Runs the built program, $PROGRAM, on a nightly archive and on the largest files, under the built-in
+# rules and under made-up plants'. It compares every line of the report with a model that uses
+# Python's own 16-bit floats and exact fractions.
+import collections
 import decimal
 import functools
 import math
@@ -105,45 +107,136 @@ def shown(field, code, bits):
     return f"{amount(stored(bits), code)} ({limit(field, working(code, bits))})"
 
 
-# Each rule is (the fields that it reads, its words, a test of one step's slots).
+# `fields` are the ones that a rule reads, and `test` is given one step's slots for them.
+Rule = collections.namedtuple("Rule", "fields words test")
+Limit = collections.namedtuple("Limit", "words value")
+START = "start temperature"
+
+
+def written(digits, code):
+    symbol, size, zero = UNITS[code]
+    return Limit(f"{digits} {symbol}", (Fraction(digits) - zero) * size)
+
+
+def built_in(field, number):
+    return written(str(number), FIELDS[field][1][0])
+
+
+def on_numbers(test):
+    def test_slots(*slots):
+        values = [working(*slot) for slot in slots]
+        return all(value is not None for value in values) and test(*values)
+
+    return test_slots
+
+
 def required_rule(field):
-    return [field], f"{field} must be set", lambda slot: slot[0] != 0
+    return Rule([field], f"{field} must be set", lambda slot: slot[0] != 0)
 
 
-def range_rule(field):
-    low, high = FIELDS[field][2]
-    words = f"{field} must be from {limit(field, low)} to {limit(field, high)}"
-    return [field], words, lambda slot: working(*slot) is not None and low <= working(*slot) <= high
+def range_rule(field, low, high):
+    words = f"{field} must be from {low.words} to {high.words}"
+    return Rule([field], words, on_numbers(lambda value: low.value <= value <= high.value))
 
 
 def interlock_rule(trigger, above, limited, at_most):
-    def is_kept(trigger_slot, limited_slot):
-        a, b = working(*trigger_slot), working(*limited_slot)
-        return a is not None and b is not None and (a <= above or b <= at_most)
-
-    effect = f"limits {limited} to {limit(limited, at_most)}" if at_most else f"forbids {limited}"
-    return [trigger, limited], f"{trigger} above {limit(trigger, above)} {effect}", is_kept
-
-
-RULES = [
-    *map(required_rule, FIELDS),
-    *map(range_rule, FIELDS),
-    *(interlock_rule(*interlock) for interlock in INTERLOCKS),
-]
+    """With no `at_most`, the limited field is forbidden."""
+    effect = f"limits {limited} to {at_most.words}" if at_most else f"forbids {limited}"
+    most = at_most.value if at_most else 0
+    test = on_numbers(lambda a, b: a <= above.value or b <= most)
+    return Rule([trigger, limited], f"{trigger} above {above.words} {effect}", test)
 
 
-def violations(recipe):
+def band_rule(direction, low, high, at_most):
+    def test(start, soak, ramp):
+        overlap = min(max(start, soak), high.value) - max(min(start, soak), low.value)
+        is_this_way = soak > start if direction == "heating" else soak < start
+        return not (is_this_way and overlap > 0 and ramp > at_most.value)
+
+    words = f"{direction} between {low.words} and {high.words} limits ramp rate to {at_most.words}"
+    return Rule([START, "soak temperature", "ramp rate"], words, on_numbers(test))
+
+
+REQUIRED = list(enumerate(map(required_rule, FIELDS), 1))
+RULES = REQUIRED + list(enumerate([
+    *(range_rule(field, *(built_in(field, end) for end in FIELDS[field][2])) for field in FIELDS),
+    *(interlock_rule(a, built_in(a, above), b, built_in(b, most) if most else None)
+      for a, above, b, most in INTERLOCKS),
+], 9))
+
+
+def source(field):
+    return "soak temperature" if field == START else field
+
+
+def slot_at(recipe, field, step):
+    if field == START:
+        return recipe["soak temperature"][step - 1] if step else (1, 0x4D00)  # 20 °C
+    return recipe[field][0 if FIELDS[field][0] == "batch" else step]
+
+
+def violations(recipe, rules):
     """Returns the lines that a full pass should print, without the file's name."""
     lines = []
-    for number, (fields, words, is_kept) in enumerate(RULES, 1):
-        part = FIELDS[fields[0]][0]
-        for step in range(len(recipe[fields[0]])):
-            slots = [recipe[field][0 if FIELDS[field][0] == "batch" else step] for field in fields]
-            if not is_kept(*slots):
-                place = "" if part == "batch" else f", {part} {step + 1}"
-                values = [f"{field} is {shown(field, *slot)}" for field, slot in zip(fields, slots)]
-                lines.append(f"rule {number}{place}: {' and '.join(values)}, but {words}")
+    for number, (fields, words, test) in rules:
+        stepped = [source(field) for field in fields if FIELDS[source(field)][0] != "batch"]
+        for step in range(len(recipe[stepped[0]]) if stepped else 1):
+            slots = [slot_at(recipe, field, step) for field in fields]
+            if not test(*slots):
+                place = f", {FIELDS[stepped[0]][0]} {step + 1}" if stepped else ""
+                *earlier, last = [f"{field} is {shown(source(field), *slot)}"
+                                  for field, slot in zip(fields, slots)]
+                values = f"{', '.join(earlier)} and {last}" if earlier else last
+                lines.append(f"rule {number}{place}: {values}, but {words}")
     return lines
+
+
+def any_limit(field):
+    """Returns a limit in any unit, often on or beside a value that the recipes use."""
+    _, codes, (low, high), thresholds = FIELDS[field]
+    code, luck = random.choice(codes), random.random()
+    _, size, zero = UNITS[code]
+    value = random.choice([low, high] + thresholds) if luck < 0.6 else random.uniform(low, high)
+    steps = round((Fraction(value) / size + zero) * 10_000) + random.choice([-1, 0, 0, 1])
+    steps = random.choice([0, 655_040_000]) if luck > 0.95 else max(steps, 0)
+    digits = f"{steps // 10_000}.{steps % 10_000:04}"
+    return written(random.choice([digits, digits.rstrip("0").rstrip("."), "0" + digits]), code)
+
+
+def any_ends(field):
+    return sorted([any_limit(field), any_limit(field)], key=lambda end: end.value)
+
+
+def any_rule():
+    while True:
+        a, b = random.sample(list(FIELDS), 2)
+        low, high = any_ends("soak temperature")
+        luck = random.random()
+        if luck < 0.1:
+            return range_rule(a, *any_ends(a))
+        if luck < 0.5 and low.value < high.value:
+            return band_rule(random.choice(["heating", "cooling"]), low, high, any_limit("ramp rate"))
+        if {FIELDS[a][0], FIELDS[b][0]} != {"segment", "stage"}:
+            is_forbidden = FIELDS[b][0] == "batch" and random.random() < 0.3
+            return interlock_rule(a, any_limit(a), b, None if is_forbidden else any_limit(b))
+
+
+def any_plant(count):
+    """Returns that many rules of a plant's own. Each field has a wide range, so some recipes pass."""
+    rules = [range_rule(field, built_in(field, 0), written("65504", random.choice(codes)))
+             for field, (_, codes, _, _) in FIELDS.items()]
+    rules += [any_rule() for _ in range(count - len(rules))]
+    random.shuffle(rules)
+    return list(zip(sorted(random.sample(range(9, 1000), count)), rules))
+
+
+def listing(rules):
+    return [f"rule {number}: {rule.words}" for number, rule in rules]
+
+
+def save_lines(path, lines):
+    with open(path, "wb") as file:
+        file.write("".join(f"{line}\n" for line in lines).encode())
 
 
 def expect(arguments, exit_code, wanted):
@@ -154,13 +247,16 @@ def expect(arguments, exit_code, wanted):
                                  if pair[0] != pair[1])
 
 
-def compare(operand, expected):
+def compare(arguments, recipes, rules):
+    """Returns the kinds of result that were seen: "ok", or the rule that's broken first."""
+    expected = [(path, violations(recipe, rules)) for path, recipe in recipes]
     for options, count in [([], 1), (["--all"], None)]:
         wanted = [f"{path}: {line}" for path, lines in expected for line in lines[:count] or ["ok"]]
-        expect([*options, operand], 1, wanted)
+        expect([*options, *arguments], 1, wanted)
+    return {re.match(r"rule \d+", lines[0])[0] if lines else "ok" for _, lines in expected}
 
 
-expect(["--rules"], 0, [f"rule {number}: {words}" for number, (_, words, _) in enumerate(RULES, 1)])
+expect(["--rules"], 0, listing(RULES))
 
 random.seed(1)
 archive = []
@@ -169,13 +265,40 @@ for number in range(20_000):
     os.makedirs(os.path.dirname(path), exist_ok=True)
     recipe = any_recipe(random.randint(1, 4), random.randint(1, 3))
     save(path, recipe)
-    archive.append((path, violations(recipe)))
+    archive.append((path, recipe))
 
 # Some recipes pass, and each of the 20 rules is the first that another breaks.
-firsts = {re.match(r"rule \d+", lines[0])[0] if lines else "ok" for _, lines in archive}
+firsts = compare(["archive"], archive, RULES)
 assert len(firsts) == 21, firsts
-compare("archive", archive)
 
 largest = any_recipe(0xFFFF, 0xFFFF)
 save("largest.rcp", largest)
-compare("largest.rcp", [("largest.rcp", violations(largest))])
+compare(["largest.rcp"], [("largest.rcp", largest)], RULES)
+
+# What --rules prints gives the same reports, for the built-in rules and for a plant's.
+save_lines("listed.txt", listing(RULES))
+compare(["--plant", "listed.txt", "archive/00"], archive[:1000], RULES)
+
+for folder in range(20):
+    own = any_plant(9 + folder)
+    save_lines("plant.txt", listing(own))
+    save_lines("listed.txt", listing(REQUIRED + own))
+    for plant in ["plant.txt", "listed.txt"]:
+        expect(["--plant", plant, "--rules"], 0, listing(REQUIRED + own))
+        recipes = archive[1000 * folder:1000 * folder + 300]
+        firsts = compare(["--plant", plant, *(path for path, _ in recipes)], recipes, REQUIRED + own)
+        assert "ok" in firsts or folder > 2, firsts
+
+# The largest plant's file has every number, and a comment that fills it.
+own = any_plant(991)
+room = 1_000_000 - sum(len(line.encode()) + 1 for line in listing(own))
+save_lines("plant.txt", ["#" * (room - 1), *listing(own)])
+assert os.path.getsize("plant.txt") == 1_000_000
+long = any_recipe(100, 100)
+save("long.rcp", long)
+compare(["--plant", "plant.txt", "long.rcp"], [("long.rcp", long)], REQUIRED + own)
+
+save_lines("plant.txt", ["#" * room, *listing(own)])
+run = subprocess.run([os.environ["PROGRAM"], "--plant", "plant.txt", "long.rcp"], capture_output=True)
+assert (run.returncode, run.stdout) == (2, b""), run
+assert run.stderr == b"recipe-check: plant.txt: it's too large\n", run
