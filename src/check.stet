@@ -82,7 +82,7 @@ pub spec fn is_kept_throughout(rule: Rule, recipe: Recipe) -> Bool {
   every step in 0..recipe.steps(rule.part()) { rule.is_kept(recipe, step) }
 }
 
-spec fn is_violation(rules: [Rule], recipe: Recipe, index: Int, step: Int) -> Bool {
+pub spec fn is_violation(rules: [Rule], recipe: Recipe, index: Int, step: Int) -> Bool {
   0 <= index < rules.size
     and 0 <= step < recipe.steps(rules[index].part())
     and not rules[index].is_kept(recipe, step)

@@ -73,11 +73,17 @@ fn unreadable(name: Str, error: io.Error) -> Outcome {
   Outcome { name, verdict: :unreadable("{error.reason}") }
 }
 
-fn Outcome.lines(self) -> Text {
+fn Outcome.line_count(self) -> Size {
+  if @verdict is :failed(found) { found.violations.size } else { 1 }
+}
+
+fn Outcome.line(self, index: Size) -> Text {
+  require index < @line_count()
+
   name = escaped(@name)
   match @verdict {
     :passed => "{name}: ok\n"
-    :failed(violations) => violations.map(violation => "{name}: {violation}\n").join("")
+    :failed(found) => "{name}: {found.line(index)}\n"
     :unreadable(reason) => "{name}: unreadable: {reason}\n"
   }
 }
@@ -90,9 +96,11 @@ fn escaped(name: Str) -> LogLine {
 
 // Prints the outcome, and returns the exit code for it. A worse outcome has a higher code.
 fn report(outcome: Outcome) -> u8 {
-  claim if succeeds { io.printed() == outcome.lines().bytes }
+  claim if succeeds {
+    io.printed() == range_list(0, outcome.line_count()).flat_map(index => outcome.line(index).bytes)
+  }
 
-  io.with_stdout(add => add(outcome.lines()))
+  io.with_stdout(add => for index in 0..outcome.line_count() { add(outcome.line(index)) })
   match outcome.verdict {
     :passed => 0
     :failed(_) => 1

@@ -82,7 +82,7 @@ test "any name can be read back from its line, and can't forge another" (bytes: 
   awkward: List<Text> = ["\n", "\t", "\u{85}", "\u{202e}", "\u{fffd}", "\u{10fee4}", "x"]
     + [`\`, `\x0a`, `\x{e4}`, `{"`, "ä"]
   name = concat([sim.one_of(awkward), bytes, sim.one_of(awkward), sim.one_of(awkward)])
-  line = Outcome { name: system.decode_file_name(name), verdict: :passed }.lines()
+  line = Outcome { name: system.decode_file_name(name), verdict: :passed }.line(0)
   shown = line.strip_suffix(": ok\n") else panic("a passed file's line ends in ok")
   expect not shown.char_list().any(c => c.is_unsafe_to_print())
   expect unescaped(shown) == name

@@ -3,18 +3,32 @@ import ./blanks
 import ./check { Violation }
 import ./panel_file
 import ./published
-import ./recipe { Field }
+import ./recipe { Field, Recipe }
 import ./rule { Rule }
 import ./safety
 import ./wording
 
 must only panic explicitly
 
-pub type Verdict = passed | failed(violations: List<Text>) | unreadable(reason: Text)
+pub type Verdict = passed | failed(Findings) | unreadable(reason: Text)
+
+// Violations are put into words one at a time, since a plant's 991 rules can give 65 million lines.
+pub type Findings { rules: [Rule], recipe: Recipe, pub readonly violations: List<Violation> }
+  claim every violation in @violations {
+    check.is_violation(@rules, @recipe, violation.rule, violation.step)
+  }
+
+pub fn Findings.line(self, index: Size) -> Text {
+  require index < @violations.size
+
+  wording.describe_violation(@rules, @recipe, @violations[index])
+}
 
 pub type Extent = first_violation | every_violation
 
 pub fn judge(rules: [Rule], bytes: [u8], extent: Extent) -> Verdict {
+  from rules
+
   // A damaged file never passes. Under the built-in rules, any other passes exactly when it's safe.
   claim if rules == published.rules {
     (result is :passed) == (panel_file.decode(bytes) returns recipe and safety.is_safe(recipe))
@@ -25,10 +39,12 @@ pub fn judge(rules: [Rule], bytes: [u8], extent: Extent) -> Verdict {
   // The report is the full pass's violations in order: just the first, or all of them.
   claim if panel_file.decode(bytes) returns recipe
       and check.full_pass(rules, recipe) returns all
-      and result is :failed(lines) {
-    1 <= lines.size <= all.size
-      and lines.size == (if extent is :first_violation { 1 } else { all.size })
-      and every i, line in lines { line == wording.describe_violation(rules, recipe, all[i]) }
+      and result is :failed(found) {
+    1 <= found.violations.size <= all.size
+      and found.violations.size == (if extent is :first_violation { 1 } else { all.size })
+      and every i in 0..found.violations.size {
+        found.line(i) == wording.describe_violation(rules, recipe, all[i])
+      }
   }
 
   proof safety.file_passes_exactly_when_safe(bytes)
@@ -43,15 +59,16 @@ pub fn judge(rules: [Rule], bytes: [u8], extent: Extent) -> Verdict {
   }
 
   if violations.is_empty() { return :passed }
-  :failed(violations.map(violation => wording.describe_violation(rules, recipe, violation)))
+  :failed(Findings { rules, recipe, violations })
 }
 
 // Stopping early changes nothing but the length of the report.
 pub proof fn quick_report_begins_the_full_one(rules: [Rule], bytes: [u8]) {
   claim match judge(rules, bytes, :every_violation) {
     :failed(all) => judge(rules, bytes, :first_violation) is :failed(quick)
-      and quick.size == 1
-      and all.first() == quick[0]
+      and quick.violations.size == 1
+      and all.violations.size >= 1
+      and all.line(0) == quick.line(0)
     else => judge(rules, bytes, :first_violation) == judge(rules, bytes, :every_violation)
   }
 }
@@ -66,12 +83,13 @@ pub proof fn blank_is_reported_first(
 ) {
   require blanks.begins_with_required(rules)
   claim if panel_file.decode(bytes) returns recipe and blanks.is_blank(recipe, field, step) {
-    judge(rules, bytes, extent) is :failed(lines)
+    judge(rules, bytes, extent) is :failed(found)
+      and found.violations.size >= 1
       and check.first_violation(rules, recipe) is some(first)
       and blanks.required_by(rules, first) is some(named)
       and blanks.is_blank(recipe, named, first.step)
-      and lines.first() == wording.describe_violation(rules, recipe, first)
-      and lines[0].contains("{named.label} is missing")
+      and found.line(0) == wording.describe_violation(rules, recipe, first)
+      and found.line(0).contains("{named.label} is missing")
   }
 
   if panel_file.decode(bytes) returns recipe and blanks.is_blank(recipe, field, step) {

@@ -1,13 +1,17 @@
 import ./samples { any_recipe, changed, export, set, stoneware, units_of }
 
+fn lines_of(verdict: Verdict) -> List<Text> {
+  match verdict {
+    :passed => []
+    :failed(found) => List.filled_by(found.violations.size, index => found.line(index))
+    :unreadable(_) => panic("a test's export is well formed")
+  }
+}
+
 test "the quick report is the first line of the full one" (_run: u16) {
   bytes = export(any_recipe())
-  expected: Verdict = match judge(published.rules, bytes, :every_violation) {
-    :failed(lines) => :failed([lines[0]])
-    else => :passed
-  }
-
-  expect judge(published.rules, bytes, :first_violation) == expected
+  expect lines_of(judge(published.rules, bytes, :first_violation))
+    == lines_of(judge(published.rules, bytes, :every_violation)).first_items(1)
 }
 
 test "one blank is reported first, though every other field is out of range" {
@@ -20,6 +24,6 @@ test "one blank is reported first, though every other field is out of range" {
   }
 
   bytes = export(changed(recipe, blank, recipe.steps(blank.part) - 1, none))
-  expect judge(published.rules, bytes, each(Extent.all)) is :failed(lines)
-    and lines[0].ends_with(": {blank.label} is missing, but {blank.label} must be set")
+  expect judge(published.rules, bytes, each(Extent.all)) is :failed(found)
+    and found.line(0).ends_with(": {blank.label} is missing, but {blank.label} must be set")
 }
