@@ -15,6 +15,7 @@ pub type Amount = Int where 0 <= it <= max_whole * one
 
 // `digits` is the number as it was written, and `amount` is its value in ten-thousandths.
 pub type Limit { pub readonly digits: Text, pub readonly amount: Amount, pub readonly unit: Unit }
+  claim spells(@digits, @amount)
 
 pub type BadLimit = bad_number | wrong_unit(Quantity)
 
@@ -31,6 +32,8 @@ BadLimit is Shown {
 }
 
 pub fn Limit.read(text: Str, quantity: Quantity) -> Limit fails BadLimit {
+  claim if succeeds { result.text() == text and result.unit.quantity == quantity }
+
   (digits, symbol) = text.cut(' ')
   amount = read_amount(digits) else fail :bad_number
   for unit in Unit.all {
@@ -41,6 +44,8 @@ pub fn Limit.read(text: Str, quantity: Quantity) -> Limit fails BadLimit {
 }
 
 fn read_amount(digits: Str) -> Amount? {
+  claim if result is some(amount) { spells(digits, amount) }
+
   (before, after) = digits.cut('.')
   whole = try before.parse_digits(10)
   if whole > max_whole { return none }
@@ -60,3 +65,21 @@ pub fn Limit.is_below(self, other: Limit) -> Bool { @level() < other.level() }
 
 // The limit in the working unit, in ten-thousandths of a tick. The largest need more than 64 bits.
 fn Limit.level(self) -> i128 { i128((@amount - @unit.zero * one) * @unit.size) * exact.one }
+
+// The digits are a decimal with at most four places, whose value is `amount` ten-thousandths.
+spec fn spells(digits: [u8], amount: Int) -> Bool {
+  (whole, after) = digits.cut('.')
+  places = after else return is_number(whole) and amount == 10_000 * value_of_digits(whole, 10)
+  fraction = amount - 10_000 * value_of_digits(whole, 10)
+  is_number(whole) and is_number(places) and match places.size {
+    1 => fraction == 1000 * value_of_digits(places, 10)
+    2 => fraction == 100 * value_of_digits(places, 10)
+    3 => fraction == 10 * value_of_digits(places, 10)
+    4 => fraction == value_of_digits(places, 10)
+    else => false
+  }
+}
+
+spec fn is_number(digits: [u8]) -> Bool {
+  digits.size > 0 and every digit in digits { '0' <= digit <= '9' }
+}

@@ -1,7 +1,7 @@
 // The built-in rules, in their published order.
 import ./limit { Limit }
 import ./recipe { Field }
-import ./rule { Condition, Interlock, Rule }
+import ./rule { Condition, Interlock, Rule, can_tie }
 
 // Rules 1 to 8. They always come first, so that no other fault can hide a missing field.
 pub const required: List<Rule> =
@@ -29,6 +29,7 @@ fn range(number: Int, field: Field, low: Str, high: Str) -> Rule {
 
 // With no `at_most`, the limited field is forbidden.
 fn interlock(number: Int, trigger: Field, above: Str, limited: Field, at_most: Str?) -> Rule {
+  if not can_tie(trigger, limited) { panic("a built-in interlock ties fields that go together") }
   condition: Condition = :interlock(Interlock {
     trigger,
     above: limit_on(trigger, above),

@@ -1,6 +1,7 @@
 // What's said of one export file.
 import ./blanks
 import ./check { Violation }
+import ./meaning
 import ./panel_file
 import ./published
 import ./recipe { Field, Recipe }
@@ -34,6 +35,13 @@ pub fn judge(rules: [Rule], bytes: [u8], extent: Extent) -> Verdict {
     (result is :passed) == (panel_file.decode(bytes) returns recipe and safety.is_safe(recipe))
   }
 
+  // Under a plant's, it passes exactly when it obeys each one.
+  claim if every rule in rules { meaning.is_allowed(rule.condition) } {
+    (result is :passed)
+      == (panel_file.decode(bytes) returns recipe
+        and every rule in rules { meaning.obeys(recipe, rule.condition) })
+  }
+
   claim (result is :unreadable(_)) == not panel_file.is_well_formed(bytes)
 
   // The report is the full pass's violations in order: just the first, or all of them.
@@ -49,6 +57,14 @@ pub fn judge(rules: [Rule], bytes: [u8], extent: Extent) -> Verdict {
 
   proof safety.file_passes_exactly_when_safe(bytes)
   recipe = panel_file.decode(bytes) catch damage { return :unreadable("{damage}") }
+  prove every rule in rules {
+    if meaning.is_allowed(rule.condition) {
+      check.is_kept_throughout(rule, recipe) == meaning.obeys(recipe, rule.condition)
+    }
+  } by {
+    if meaning.is_allowed(rule.condition) { meaning.kept_exactly_when_obeyed(rule, recipe) }
+  }
+
   violations: List<Violation> = match extent {
     :first_violation => if check.first_violation(rules, recipe) is some(first) {
       [first]

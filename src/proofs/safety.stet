@@ -82,7 +82,7 @@ spec fn keeps(recipe: Recipe, number: Int, step: Int) -> Bool {
     and rule.is_kept(recipe, step)
 }
 
-spec fn has_fitting_units(recipe: Recipe) -> Bool {
+pub spec fn has_fitting_units(recipe: Recipe) -> Bool {
   every segment in recipe.segments {
     measures(segment.ramp, :ramp)
       and measures(segment.soak, :temperature)
@@ -95,7 +95,7 @@ spec fn has_fitting_units(recipe: Recipe) -> Bool {
     and measures(recipe.additives.pore_former, :ratio)
 }
 
-spec fn measures(field: Setpoint?, quantity: Quantity) -> Bool {
+pub spec fn measures(field: Setpoint?, quantity: Quantity) -> Bool {
   setpoint = field else return true
   setpoint.unit.quantity == quantity
 }
