@@ -1,6 +1,7 @@
 // What's reported when the panel left a field blank. It's stated on the recipe's own fields, and
 // without the rules' way of looking them up, so that a slip in that can't hide.
 import ./check { Violation }
+import ./published
 import ./recipe { Field, Recipe }
 import ./rule { Rule }
 
@@ -22,6 +23,9 @@ pub proof fn every_blank_is_found(rules: [Rule], recipe: Recipe, field: Field, s
 
   prove rules[Int(field)].condition == :required(field)
 }
+
+// `plant_file.parse` claims the same of a plant's rules.
+pub proof fn built_in_rules_begin_with_required() { claim begins_with_required(published.rules) }
 
 // The first eight rules say that each field must be set.
 pub spec fn begins_with_required(rules: [Rule]) -> Bool {

@@ -32,7 +32,9 @@ BadLimit is Shown {
 }
 
 pub fn Limit.read(text: Str, quantity: Quantity) -> Limit fails BadLimit {
-  claim if succeeds { result.text() == text and result.unit.quantity == quantity }
+  claim if succeeds {
+    text == result.digits + " " + result.unit.symbol and result.unit.quantity == quantity
+  }
 
   (digits, symbol) = text.cut(' ')
   amount = read_amount(digits) else fail :bad_number

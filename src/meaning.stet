@@ -60,8 +60,48 @@ spec fn obeys_band(band: Band, recipe: Recipe, index: Int) -> Bool {
   not (is_this_way and overlap > 0 and ramp > level(band.at_most))
 }
 
+// How a rule is written, in a plant's file and by `--rules`.
+pub spec fn line_of(rule: Rule) -> [u8] {
+  opaque
+
+  "rule " + rule.number + ": " + words_of(rule.condition)
+}
+
+pub spec fn words_of(condition: Condition) -> [u8] {
+  opaque
+
+  match condition {
+    :required(field) => field.label + " must be set"
+    :range(field, low, high) =>
+      field.label + " must be from " + written(low) + " to " + written(high)
+    :interlock(Interlock { trigger, above, limited, restriction: :at_most(most) }) => trigger.label
+      + " above "
+      + written(above)
+      + " limits "
+      + limited.label
+      + " to "
+      + written(most)
+    :interlock(Interlock { trigger, above, limited, restriction: :forbidden }) =>
+      trigger.label + " above " + written(above) + " forbids " + limited.label
+    :band(Band { direction, low, high, at_most }) => (if direction is :heating {
+      "heating between "
+    } else {
+      "cooling between "
+    })
+      + written(low)
+      + " and "
+      + written(high)
+      + " limits ramp rate to "
+      + written(at_most)
+  }
+}
+
+spec fn written(limit: Limit) -> [u8] { limit.digits + " " + limit.unit.symbol }
+
 // Each limit suits its field, the ends are in order, and only an additive is forbidden.
 pub spec fn is_allowed(condition: Condition) -> Bool {
+  opaque
+
   match condition {
     :required(_) => true
     :range(field, low, high) =>

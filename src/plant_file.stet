@@ -1,4 +1,8 @@
 // Reads a plant's file of rules, which README.md describes.
+part proofs/plant_file
+
+import ./blanks
+import ./meaning
 import ./published
 import ./recipe { Field }
 import ./rule { Rule }
@@ -28,11 +32,54 @@ BadPlant is Shown {
 
 // Returns rules 1 to 8, and then the plant's own.
 pub fn parse(bytes: [u8]) -> List<Rule> fails BadPlant {
-  lines = (bytes.strip_prefix(byte_order_mark) else bytes).split('\n').list()
+  claim if succeeds {
+    are_rules_of(result, lines_of(bytes)) and blanks.begins_with_required(result)
+  }
+
+  claim if succeeds {
+    every field: Field {
+      any rule in result { rule.condition is :range(own, _, _) and own == field }
+    }
+  }
+
+  text = bytes.strip_prefix(byte_order_mark) else bytes
+  prove text == if bytes.starts_with([0xef, 0xbb, 0xbf]) { bytes[3..] } else { bytes }
+  padded = text.split('\n').list()
+  prove padded == text.parts('\n')
+  lines = padded.map(line => line.trim_chars(padding))
+  prove lines.size == lines_of(bytes).size
+  prove every i, line in lines { line == padded[i].trim_chars(padding) }
+  prove every i, line in lines { line == lines_of(bytes)[i] }
+  prove lines == lines_of(bytes)
+  rules = read_lines(lines)
+  for index, field in Field.all {
+    invariant every i in 0..index {
+      any rule in rules { is_range_of(Field.all[i], rule) }
+    }
+
+    if not rules.any(rule => is_range_of(field, rule)) { fail :no_range(field) }
+  }
+
+  prove every field: Field { Field.all[Int(field)] == field }
+
+  // What `--rules` prints has to fit in a plant's file too.
+  if wording.list_rules(rules).size > max_size { fail :listing_too_large }
+  rules
+}
+
+fn read_lines(lines: [[u8]]) -> List<Rule> fails BadPlant {
+  claim if succeeds { are_rules_of(result, lines) }
+
   var rules = copy published.required, previous = 0
-  for index, padded in lines {
-    line = padded.trim_chars(padding).utf8() else fail :bad_line(index + 1, "this isn't UTF-8")
-    if line.is_empty() or line.starts_with("#") { continue }
+  for index, bytes in lines {
+    invariant are_rules_of(rules, lines[..index])
+    invariant number_of(rules[rules.size - 1]) == max(previous, 8)
+
+    line = bytes.utf8() else fail :bad_line(index + 1, "this isn't UTF-8")
+    if line.is_empty() or line.starts_with("#") {
+      proof line_is_ignored(rules, lines, index)
+      continue
+    }
 
     (number, rule) = rule_text.read(line) catch e { fail :bad_line(index + 1, "{e}") }
     if number <= previous {
@@ -40,18 +87,39 @@ pub fn parse(bytes: [u8]) -> List<Rule> fails BadPlant {
     }
 
     previous = number
-    if number > published.required.size { rules.push(rule) }
+    if number > published.required.size {
+      proof line_is_added(rules, lines, index, rule)
+      rules.push(rule)
+    } else {
+      proof line_is_known(rules, lines, index, number - 1)
+    }
   }
 
-  for field in Field.all {
-    if not rules.any(rule => is_range_of(field, rule)) { fail :no_range(field) }
-  }
-
-  // What `--rules` prints has to fit in a plant's file too.
-  if wording.list_rules(rules).size > max_size { fail :listing_too_large }
   rules
 }
 
 fn is_range_of(field: Field, rule: Rule) -> Bool {
   rule.condition is :range(own, _, _) and own == field
 }
+
+// Each line that isn't ignored is one of the rules, word for word. After the first eight, each rule
+// is one of the lines. They're all allowed, and their numbers rise.
+pub spec fn are_rules_of(rules: [Rule], lines: [[u8]]) -> Bool {
+  rules.size >= 8
+    and rules[..8] == published.required
+    and every line in lines {
+      is_ignored(line) or any rule in rules { meaning.line_of(rule) == line }
+    }
+    and every i in 8..rules.size { lines.has(meaning.line_of(rules[i])) }
+    and every rule in rules { meaning.is_allowed(rule.condition) }
+    and every i in 1..rules.size { number_of(rules[i - 1]) < number_of(rules[i]) <= 999 }
+}
+
+pub spec fn lines_of(bytes: [u8]) -> [[u8]] {
+  text = if bytes.starts_with([0xef, 0xbb, 0xbf]) { bytes[3..] } else { bytes }
+  text.parts('\n').map(line => line.trim_chars(padding))
+}
+
+pub spec fn is_ignored(line: [u8]) -> Bool { line.size == 0 or line[0] == '#' }
+
+spec fn number_of(rule: Rule) -> Int { value_of_digits(rule.number, 10) }

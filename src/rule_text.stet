@@ -1,5 +1,6 @@
 // Reads one rule from its line in a plant's file. It's the reverse of `wording.describe_rule`.
 import ./limit { BadLimit, Limit }
+import ./meaning
 import ./published
 import ./recipe { Field }
 import ./rule { Band, Condition, Direction, Interlock, Restriction, Rule, can_tie }
@@ -26,6 +27,15 @@ BadRule is Shown {
 
 // Returns the value of the rule's number, and the rule.
 pub fn read(line: Str) -> (Int, Rule) fails BadRule | BadLimit {
+  // No part of the line is passed over or changed.
+  claim if succeeds { meaning.line_of(result.1) == line }
+  claim if succeeds { meaning.is_allowed(result.1.condition) }
+  claim if succeeds {
+    1 <= result.0 <= 999 and result.0 == value_of_digits(result.1.number, 10)
+  }
+
+  claim if succeeds and result.0 <= 8 { result.1 == published.required[result.0 - 1] }
+
   (digits, words) = split(after("rule ", line), ": ")
   number = digits.parse_digits(10) else fail BadRule.bad_number
   if number < 1 or number > max_number { fail BadRule.bad_number }
@@ -38,6 +48,10 @@ pub fn read(line: Str) -> (Int, Rule) fails BadRule | BadLimit {
 }
 
 fn read_condition(words: Str) -> Condition fails BadRule | BadLimit {
+  claim if succeeds {
+    meaning.words_of(result) == words and meaning.is_allowed(result)
+  }
+
   if words.cut_text(" must be from ") is (label, some(ends)) { return read_range(label, ends) }
   if words.cut_text(" above ") is (label, some(rest)) { return read_interlock(label, rest) }
   if words.strip_prefix("heating between ") is some(rest) { return read_band(:heating, rest) }
@@ -46,6 +60,9 @@ fn read_condition(words: Str) -> Condition fails BadRule | BadLimit {
 
 // `ends` is as in "68 °F to 1300 °C".
 fn read_range(label: Str, ends: Str) -> Condition fails BadRule | BadLimit {
+  claim if succeeds { meaning.words_of(result) == label + " must be from " + ends }
+  claim if succeeds { meaning.is_allowed(result) }
+
   field = read_field(label)
   (first, second) = split(ends, " to ")
   (low, high) = (Limit.read(first, field.quantity), Limit.read(second, field.quantity))
@@ -55,6 +72,9 @@ fn read_range(label: Str, ends: Str) -> Condition fails BadRule | BadLimit {
 
 // `rest` is as in "600 rpm forbids fiber" or "3 % limits ramp rate to 2 °C/min".
 fn read_interlock(label: Str, rest: Str) -> Condition fails BadRule | BadLimit {
+  claim if succeeds { meaning.words_of(result) == label + " above " + rest }
+  claim if succeeds { meaning.is_allowed(result) }
+
   if rest.cut_text(" forbids ") is (threshold, some(additive)) {
     forbidden = read_field(additive)
     if forbidden.part is not :batch { fail BadRule.not_an_additive }
@@ -76,6 +96,12 @@ fn tie(trigger: Field, threshold: Str, limited: Field, take restriction: Restric
 
 // `rest` is as in "550 °C and 600 °C limits ramp rate to 2 °C/min".
 fn read_band(direction: Direction, rest: Str) -> Condition fails BadRule | BadLimit {
+  claim if succeeds {
+    meaning.words_of(result) == direction.name + " between " + rest
+  }
+
+  claim if succeeds { meaning.is_allowed(result) }
+
   (ends, most) = split(rest, " limits ramp rate to ")
   (first, second) = split(ends, " and ")
   (low, high) = (Limit.read(first, :temperature), Limit.read(second, :temperature))
@@ -84,6 +110,8 @@ fn read_band(direction: Direction, rest: Str) -> Condition fails BadRule | BadLi
 }
 
 fn read_field(label: Str) -> Field fails BadRule {
+  claim if succeeds { result.label == label }
+
   for field in Field.all {
     if field.label == label { return field }
   }

@@ -3,6 +3,7 @@ import ./blanks
 import ./check { Violation }
 import ./meaning
 import ./panel_file
+import ./plant_file
 import ./published
 import ./recipe { Field, Recipe }
 import ./rule { Rule }
@@ -76,6 +77,17 @@ pub fn judge(rules: [Rule], bytes: [u8], extent: Extent) -> Verdict {
 
   if violations.is_empty() { return :passed }
   :failed(Findings { rules, recipe, violations })
+}
+
+// From one file to the other: each line of the plant's is a rule that a passed recipe obeys.
+pub proof fn pass_breaks_no_line(plant: [u8], bytes: [u8], extent: Extent) {
+  claim if plant_file.parse(plant) returns rules and judge(rules, bytes, extent) is :passed {
+    panel_file.decode(bytes) returns recipe and every line in plant_file.lines_of(plant) {
+      plant_file.is_ignored(line) or any rule in rules {
+        meaning.line_of(rule) == line and meaning.obeys(recipe, rule.condition)
+      }
+    }
+  }
 }
 
 // Stopping early changes nothing but the length of the report.

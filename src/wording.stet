@@ -1,5 +1,6 @@
 // Puts rules and violations into words.
 import ./check { Violation }
+import ./meaning
 import ./recipe { Field, Reading, Recipe }
 import ./rule { Band, Condition, Interlock, Rule }
 import ./units { Setpoint, Working }
@@ -56,10 +57,14 @@ pub fn list_rules(rules: [Rule]) -> Text {
 }
 
 pub fn describe_rule(rule: Rule) -> Text {
+  claim result == meaning.line_of(rule)
+
   "rule {rule.number}: {describe_condition(rule.condition)}"
 }
 
 fn describe_condition(condition: Condition) -> Text {
+  claim result == meaning.words_of(condition)
+
   match condition {
     :required(field) => "{field.label} must be set"
     :range(field, low, high) => "{field.label} must be from {low.text()} to {high.text()}"
