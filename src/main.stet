@@ -51,6 +51,10 @@ fn check_folder(rules: [Rule], name: Str, path: Path, extent: Extent) -> u8 {
   prefix = name.trim_suffix("/") + "/"
   var worst: u8? = none
   while pending.pop() is some(below) {
+    invariant (worst is not none) == (report returned _)
+    invariant is_exit_code(worst else 0)
+    invariant if has_disk_failed() { worst == 2 }
+
     outcome = {
       bytes = folder.read(below, panel_file.max_size) catch io.Error { reason: :is_folder, .. } {
         for inner in reverse folder.list_names(below) { pending.push("{below}/{inner}") }
@@ -110,6 +114,7 @@ fn report(outcome: Outcome) -> u8 {
 
 // Returns the exit code.
 fn run(rules: [Rule], options: Options) -> u8 {
+  claim before verdict.judge(given, _, _) { given == rules }
   claim before verdict.judge(_, _, given) { (given is :every_violation) == options.all }
   claim before verdict.judge(_, bytes, _) {
     (last io.read returned contents and contents == bytes)
@@ -169,6 +174,35 @@ fn run(rules: [Rule], options: Options) -> u8 {
 
 // Runs the command under the plant's rules, or else the built-in ones, and returns the exit code.
 fn run_with_chosen_rules(options: Options) -> u8 {
+  // The rules are all those in the plant's file, and are the built-in ones only if none is named.
+  claim before run(rules, given) {
+    identical(given, options)
+      and if options.plant is none {
+        rules == published.rules
+      } else {
+        last plant_file.parse returned parsed and parsed == rules
+      }
+  }
+
+  claim before plant_file.parse(bytes) {
+    last io.read(path, max_bytes) returned contents
+      and contents == bytes
+      and max_bytes == 1_000_000
+      and options.plant?.path() == path
+  }
+
+  // It's only a bad file that stops the run, and then nothing is checked or printed.
+  claim if succeeds {
+    run.calls.size <= 1 and every run(_, _) returned code { code == result }
+  }
+
+  claim run called
+    or (succeeds
+      and result == 2
+      and (io.read failed _ or plant_file.parse failed _)
+      and verdict.judge never called
+      and io.printed() == "")
+
   file = options.plant else return run(published.rules, options)
   bytes = io.read(file.path(), plant_file.max_size) catch e { return refuse(file, "{e.reason}") }
   rules = plant_file.parse(bytes) catch e { return refuse(file, "{e}") }
