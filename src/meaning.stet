@@ -50,14 +50,19 @@ spec fn obeys_interlock(interlock: Interlock, trigger: Setpoint?, limited: Setpo
 spec fn obeys_band(band: Band, recipe: Recipe, index: Int) -> Bool {
   segment = recipe.segments.get(index) else return false
   room = in_common_unit(68 * scale, :fahrenheit)
-  start =
-    (if index == 0 { room } else { measure(recipe.segments[index - 1].soak) }) else return false
+  previous = if index == 0 { room } else { measure(recipe.segments[index - 1].soak) }
+  start = previous else return false
   soak = measure(segment.soak) else return false
   ramp = measure(segment.ramp) else return false
+  not (passes_through(band, start, soak) and ramp > level(band.at_most))
+}
+
+spec fn passes_through(band: Band, start: Int, soak: Int) -> Bool {
+  opaque
 
   is_this_way = if band.direction is :heating { soak > start } else { soak < start }
   overlap = min(max(start, soak), level(band.high)) - max(min(start, soak), level(band.low))
-  not (is_this_way and overlap > 0 and ramp > level(band.at_most))
+  is_this_way and overlap > 0
 }
 
 // How a rule is written, in a plant's file and by `--rules`.

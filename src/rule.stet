@@ -86,7 +86,7 @@ pub spec fn Rule.reads(self, field: Field) -> Bool {
   }
 }
 
-fn Band.is_entered(self, start: Working, soak: Working) -> Bool {
+pub fn Band.is_entered(self, start: Working, soak: Working) -> Bool {
   (cold, hot) = match @direction {
     :heating => (start, soak)
     :cooling => (soak, start)

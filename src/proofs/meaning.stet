@@ -83,12 +83,26 @@ proof fn band_step(rule: Rule, recipe: Recipe, band: Band, step: Size) {
     measure(recipe.start(step)) == in_common_unit(68 * scale, :fahrenheit)
   }
 
-  orders_alike(recipe.start(step), recipe.segments[step].soak)
-  compares_alike(recipe.start(step), band.low)
-  compares_alike(recipe.start(step), band.high)
-  compares_alike(recipe.segments[step].soak, band.low)
-  compares_alike(recipe.segments[step].soak, band.high)
+  enters_alike(band, recipe.start(step), recipe.segments[step].soak)
   compares_alike(recipe.segments[step].ramp, band.at_most)
+}
+
+proof fn enters_alike(band: Band, start: Setpoint?, soak: Setpoint?) {
+  require is_allowed(:band(band))
+  require safety.measures(start, :temperature), safety.measures(soak, :temperature)
+  claim (start?.to_working() is none) == (measure(start) is none)
+  claim (soak?.to_working() is none) == (measure(soak) is none)
+  claim if start?.to_working() is some(first) and soak?.to_working() is some(second) {
+    measure(start) is some(x)
+      and measure(soak) is some(y)
+      and band.is_entered(first, second) == passes_through(band, x, y)
+  }
+
+  orders_alike(start, soak)
+  compares_alike(start, band.low)
+  compares_alike(start, band.high)
+  compares_alike(soak, band.low)
+  compares_alike(soak, band.high)
 }
 
 proof fn are_looked_up(recipe: Recipe, field: Field) {
