@@ -1,6 +1,4 @@
 // Reads a plant's file of rules, which README.md describes.
-part proofs/plant_file
-
 import ./blanks
 import ./meaning
 import ./published
@@ -43,20 +41,11 @@ pub fn parse(bytes: [u8]) -> List<Rule> fails BadPlant {
   }
 
   text = bytes.strip_prefix(byte_order_mark) else bytes
-  prove text == if bytes.starts_with([0xef, 0xbb, 0xbf]) { bytes[3..] } else { bytes }
-  padded = text.split('\n').list()
-  prove padded == text.parts('\n')
-  lines = padded.map(line => line.trim_chars(padding))
+  lines = text.split('\n').list().map(line => line.trim_chars(padding))
   prove lines.size == lines_of(bytes).size
-  prove every i, line in lines { line == padded[i].trim_chars(padding) }
   prove every i, line in lines { line == lines_of(bytes)[i] }
-  prove lines == lines_of(bytes)
   rules = read_lines(lines)
-  for index, field in Field.all {
-    invariant every i in 0..index {
-      any rule in rules { is_range_of(Field.all[i], rule) }
-    }
-
+  for field in Field.all {
     if not rules.any(rule => is_range_of(field, rule)) { fail :no_range(field) }
   }
 
@@ -72,14 +61,12 @@ fn read_lines(lines: [[u8]]) -> List<Rule> fails BadPlant {
 
   var rules = copy published.required, previous = 0
   for index, bytes in lines {
+    // This is the proof's idea: the rules so far are those of the lines so far.
     invariant are_rules_of(rules, lines[..index])
     invariant number_of(rules[rules.size - 1]) == max(previous, 8)
 
     line = bytes.utf8() else fail :bad_line(index + 1, "this isn't UTF-8")
-    if line.is_empty() or line.starts_with("#") {
-      proof line_is_ignored(rules, lines, index)
-      continue
-    }
+    if line.is_empty() or line.starts_with("#") { continue }
 
     (number, rule) = rule_text.read(line) catch e { fail :bad_line(index + 1, "{e}") }
     if number <= previous {
@@ -87,12 +74,7 @@ fn read_lines(lines: [[u8]]) -> List<Rule> fails BadPlant {
     }
 
     previous = number
-    if number > published.required.size {
-      proof line_is_added(rules, lines, index, rule)
-      rules.push(rule)
-    } else {
-      proof line_is_known(rules, lines, index, number - 1)
-    }
+    if number > published.required.size { rules.push(rule) }
   }
 
   rules

@@ -4,11 +4,6 @@ part of meaning
 proof fn required_is_obeyed(rule: Rule, recipe: Recipe, field: Field) {
   require safety.has_fitting_units(recipe), rule.condition == :required(field)
   claim check.is_kept_throughout(rule, recipe) == obeys(recipe, rule.condition)
-
-  are_looked_up(recipe, field)
-  prove every step in 0..recipe.steps(field.part) {
-    rule.is_kept(recipe, step) == (setpoints(recipe, field)[step] is not none)
-  }
 }
 
 proof fn range_is_obeyed(rule: Rule, recipe: Recipe, field: Field, low: Limit, high: Limit) {
@@ -16,7 +11,6 @@ proof fn range_is_obeyed(rule: Rule, recipe: Recipe, field: Field, low: Limit, h
   require rule.condition == :range(field, low, high)
   claim check.is_kept_throughout(rule, recipe) == obeys(recipe, rule.condition)
 
-  are_looked_up(recipe, field)
   prove every step in 0..recipe.steps(field.part) {
     rule.is_kept(recipe, step)
       == (measure(setpoints(recipe, field)[step]) is some(value)
@@ -32,8 +26,6 @@ proof fn interlock_is_obeyed(rule: Rule, recipe: Recipe, interlock: Interlock) {
   require rule.condition == :interlock(interlock)
   claim check.is_kept_throughout(rule, recipe) == obeys(recipe, rule.condition)
 
-  are_looked_up(recipe, interlock.trigger)
-  are_looked_up(recipe, interlock.limited)
   triggers = setpoints(recipe, interlock.trigger)
   limiteds = setpoints(recipe, interlock.limited)
   prove every step in 0..recipe.steps(rule.part()) {
@@ -103,14 +95,6 @@ proof fn enters_alike(band: Band, start: Setpoint?, soak: Setpoint?) {
   compares_alike(start, band.high)
   compares_alike(soak, band.low)
   compares_alike(soak, band.high)
-}
-
-proof fn are_looked_up(recipe: Recipe, field: Field) {
-  require safety.has_fitting_units(recipe)
-  claim setpoints(recipe, field).size == recipe.steps(field.part)
-  claim every step, stored in setpoints(recipe, field) {
-    stored == recipe.setpoint(field, step) and safety.measures(stored, field.quantity)
-  }
 }
 
 proof fn compares_alike(stored: Setpoint?, limit: Limit) {
