@@ -23,7 +23,8 @@
 - A limit itself is allowed, and "above" means strictly above.
 - The stored value is what's judged, with no tolerance, since it's what the panel will run. So a typed
   0.15 °F/s, which a 16-bit float holds as 0.150024, is above 5 °C/min.
-- Values are shown to six significant digits, as stored and then in the working unit.
+- Values are shown to six significant digits, as stored and then in the working unit. So one that's
+  just past a plant's limit can look equal to it, as 2232 °F does to 1222.22 °C.
 - A ramp rate is how fast the kiln moves to that segment's soak temperature, whether it heats or
   cools, so it's always positive. A soak's interlock limits only its own segment's ramp.
 - Additives belong to the whole batch, so a fast speed in any stage forbids them. Forbidden means 0 %.
@@ -44,7 +45,7 @@
 - No two names are printed alike. A byte that isn't UTF-8 is shown as in `\x{e4}`, a control
   character as in `\x0a`, and a backslash before an x as `\x5c`.
 - If one file is unreadable and another breaks a rule, the exit code is 2.
-- A plant's rules replace the built-in ranges and interlocks. Rules 1 to 8 always apply, first.
+- Giving `--plant` twice is refused, with exit code 2, so that neither file is passed over.
 - In a plant's file, a limit needs a digit on each side of its point, so `.5` and `5.` are refused. Its
   maximum of 65504 is in the unit that it's written in.
 - A limit or a plant's rule number may have leading zeros, and is printed with them.

@@ -1,11 +1,8 @@
 # Progressive Max Recipe Checker
 
-Checks kiln and mixer recipes, as their control panels export them, against ranges and interlocks.
-It converts each setpoint to its working unit, applies the rules in their published order, and names
-the first broken one with the offending values.
-
-**The limits and the file format are placeholders,** since the specification gives neither. Read the
-open questions in NOTES.md before you use this in a plant.
+Checks kiln and mixer recipes, as their control panels export them, against ranges and interlocks,
+which are built in or a plant's own. It converts each setpoint to its working unit, applies the rules
+in their published order, and names the first broken one with the offending values.
 
 ## Running it
 
@@ -16,19 +13,67 @@ Build it with `stet build -o tmp/recipe-check`, and name files or folders:
     samples/rushed.rcp: rule 17, segment 2: soak temperature is 2232 °F (1222.22 °C) and ramp rate is 12 °F/min (6.66667 °C/min), but soak temperature above 1100 °C limits ramp rate to 5 °C/min
     samples/stoneware.rcp: ok
 
-`--all` makes the full pass, and prints every violation. `--rules` lists the rules.
+`--all` makes the full pass, and prints every violation. `--rules` lists the rules. `--plant FILE`
+replaces the built-in ranges and interlocks with those in FILE, with or without either.
 
 | Exit code | Meaning |
 |-|-|
 | 0 | Every recipe passed |
 | 1 | A recipe broke a rule |
-| 2 | A file was damaged or couldn't be read, or the command line was wrong |
+| 2 | A file was damaged or couldn't be read, or the plant's file or the command line was wrong |
 | 3 | The report couldn't be written |
 | 141 | The report's reader went away, as with `head` |
 
-An archive of 20,000 recipes took 0.2 s. The rules are in src/published.stet, and the export format
-is at the top of src/panel_file.stet. To change a rule, change src/safety.stet and test/archive.py to
-match. If that renumbers the rules, src/proofs/safety.stet and src/blanks.stet may need it too.
+An archive of 20,000 recipes took 0.2 s. The built-in rules are in src/published.stet, and the export
+format is at the top of src/panel_file.stet. To change a built-in rule, change src/safety.stet and
+test/archive.py to match. If that renumbers the rules, src/proofs/safety.stet may need it too.
+
+## A plant's own rules
+
+To begin with the built-in rules, save what `--rules` prints and edit it. The file is UTF-8, of at
+most 1,000,000 bytes. A leading byte-order mark, any spaces, tabs and carriage returns around a line,
+empty lines, and lines that start with # are ignored. Every other line is one rule, with single
+spaces, in one of these forms:
+
+    rule 9: ramp rate must be from 0.1 °C/min to 27 °F/min
+    rule 20: binder above 3 % limits ramp rate to 2 °C/min
+    rule 21: mixer speed above 600 rpm forbids fiber
+    rule 30: heating between 550 °C and 600 °C limits ramp rate to 2 °C/min
+    rule 31: cooling between 1100 °C and 1300 °C limits ramp rate to 3 °C/min
+
+| Fields | Belong to | Units |
+|-|-|-|
+| ramp rate | a kiln segment | °C/min, °F/min, °C/s, °F/s |
+| soak temperature | a kiln segment | °C, °F |
+| hold time | a kiln segment | min, s |
+| mixer speed | a mixer stage | rpm |
+| deflocculant, binder, fiber, pore former | the batch's additives | % |
+
+- **Numbers** go from 9 to 999. They must rise, and may have gaps. Reports give each rule's number and
+  words as written. Rules 1 to 8, that each field must be set, always apply first. The file may begin
+  with any of them, in order, exactly as `--rules` prints them.
+- **A limit** is an unsigned decimal up to 65504, with at most four places, in any unit of its field.
+- **Ranges.** Every field needs at least one. The low end can't be above the high end.
+- **An interlock** ties any two different fields, except a kiln field and mixer speed. It's checked at
+  each segment or stage that either belongs to. Only an additive can be forbidden.
+- **Heating and cooling.** A segment starts at the previous one's soak temperature, and the first at
+  20 °C. A rule limits each segment that moves its way through any part of its band, but not one that
+  only touches an end. The band's first temperature must be below its second, even for cooling.
+
+If the file can't be read or breaks any of that, nothing is checked, and the exit code is 2. Standard
+error gives the first bad line, or else the first field that has no range:
+
+    recipe-check: plant.txt: line 5: expected a space and then min or s after the limit's number
+
+**Stored values get no tolerance.** A panel stores the 16-bit float that's nearest to what was typed,
+and that's compared exactly. So **a typed 0.3 % is stored as 0.300049 %, and breaks a limit of 0.3 %.**
+To allow it, take the stored value from the report, and round it outward to four places:
+
+    rule 13: deflocculant must be from 0 % to 0.3001 %
+
+The next value that a panel can store, 0.300293 %, is still refused. A low end is rounded down: a typed
+0.45 °F/min is stored as 0.449951 °F/min, so write 0.4499 °F/min. The same goes for the thresholds of
+interlocks and the ends of bands.
 
 ## What's proved
 
@@ -43,24 +88,37 @@ match. If that renumbers the rules, src/proofs/safety.stet and src/blanks.stet m
   converted.
 - No file's contents can crash the decoding, the conversions or the test of a rule.
 
+**Reading a plant's file**
+- If the file is accepted, each line that isn't ignored is one of the rules that apply, word for word,
+  and each limit has the value that its digits spell. The only other rules are 1 to 8, which come first.
+- In an accepted file the plant's numbers rise, up to 999, every field has a range, each limit is in a
+  unit of its field, ranges and bands have their ends in order, and each interlock ties or forbids
+  only what it may. That every good file is accepted is only tested.
+
 **Checking a recipe**
-- An export passes, with or without `--all`, exactly when every field is a number within its range
-  and no interlock is broken. For this, src/safety.stet states the limits a second time, in Celsius
-  and in Fahrenheit. That covers the rules as a whole. Which range or interlock gets the blame is
-  only tested.
+- Under a plant's rules, an export passes, with or without `--all`, exactly when it obeys each one,
+  whatever the units. For this, src/meaning.stet states each kind of rule a second time, in Fahrenheit
+  and in seconds.
+- Under the built-in rules, an export passes, with or without `--all`, exactly when every field is a
+  number within its range and no interlock is broken. For this, src/safety.stet states the limits a
+  second time, in Celsius and in Fahrenheit. That covers the rules as a whole. Which range or interlock
+  gets the blame is only tested.
 - The full pass finds every broken rule at every segment or stage, in order, and nothing else.
   Stopping early finds exactly its first violation, and finds none only if the full pass finds none.
   Both hold for any list of rules.
 - A file's report describes the full pass's first violation, and with `--all`, each of them in order.
   So both reports begin with the same line.
 - If any field is blank, the report begins with a field that really is blank, and says that it's
-  missing, whatever else is wrong. The full pass finds every blank field. No rule is kept if a field
-  that it reads is missing.
+  missing, whatever else is wrong, and under any plant's rules. The full pass finds every blank field.
+  No rule is kept if a field that it reads is missing.
 - A violation's line gives its rule's number and its segment or stage, and names each value that the
   rule reads, as it is in that segment or stage. Turning a value into digits and a unit's symbol is
-  only tested.
+  only tested, and so is naming the start temperature.
 
 **Running the command**
+- With `--plant`, every recipe is judged by the rules that were read from that file, and otherwise by
+  the built-in ones. If the file can't be read or is refused, nothing is checked, nothing goes to
+  standard output, and the check ends with 2.
 - Each file is judged on the bytes that were read, by the full pass exactly if `--all` is given.
 - Each path that's checked gets at least one result, and no verdict is dropped.
 - A file's verdict is printed before the disk is touched again, even in a run that never finishes.
@@ -71,13 +129,16 @@ match. If that renumbers the rules, src/proofs/safety.stet and src/blanks.stet m
 - These cover the files that it comes to. Finding them all is only tested.
 
 The other claims about results cover the runs that finish, and not one that runs out of memory. Only
-one file's result is held at a time, which took 350 MB for `--all` on the largest files. The rules
-don't depend on any check at run time. The checksum is the standard library's CRC-32.
+one file's violations are held at a time, and each is put into words as it's printed. For `--all` on
+the largest export, breaking 984 of a plant's rules at every segment, that took 1 GB and 37 s. The
+rules don't depend on any check at run time. The checksum is the standard library's CRC-32.
 
 ## What's only tested
 
-- That the rules are in their published order, and that each range and interlock is blamed for its
-  own faults.
+- That the built-in rules are in their published order, and that each range and interlock is blamed
+  for its own faults.
+- That a good plant's file is accepted, and that a bad one's first fault is the one that's named.
+- That what `--rules` prints, given back as a plant's file, gives the same reports.
 - The report's words: the fields' names, the units' symbols, the rules' texts, the six digits of a
   value, the reason that a file is refused, and the file's name in front of each line, from which
   any name can be read back.
@@ -88,4 +149,5 @@ don't depend on any check at run time. The checksum is the standard library's CR
 - Reading the command line, and that the program exits with the check's code, or with 3 or 141 for a
   lost report.
 - The built program as a whole. Every line that it prints is compared with a separate model in exact
-  fractions, on 20,000 recipes and on the largest file that the format allows.
+  fractions, on 20,000 recipes, on the largest file that the format allows, and under 21 made-up plants'
+  files, one of them the largest allowed. The lines of the longest report are only counted.

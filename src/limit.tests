@@ -60,6 +60,7 @@ expect Limit.read(each("5", "5 ", "5  °C", "5 C", "5 ºC", "5 °C "), :temperat
 test side {
   0.3, :percent, "0.3 %"                           => 1
   0.3, :percent, "0.3001 %"                        => -1
+  0.3003, :percent, "0.3001 %"                     => 1
   0.45, :fahrenheit_per_minute, "0.45 °F/min"      => -1
   0.45, :fahrenheit_per_minute, "0.4499 °F/min"    => 1
   600.0, :celsius, "1112 °F"                       => 0
