@@ -103,7 +103,8 @@ pub spec fn words_of(condition: Condition) -> [u8] {
 
 spec fn written(limit: Limit) -> [u8] { limit.digits + " " + limit.unit.symbol }
 
-// Each limit suits its field, the ends are in order, and only an additive is forbidden.
+// Each limit suits its field, and the ends are in order. An interlock ties two fields, but not the
+// kiln's to the mixer's, and only forbids an additive.
 pub spec fn is_allowed(condition: Condition) -> Bool {
   opaque
 
@@ -112,6 +113,9 @@ pub spec fn is_allowed(condition: Condition) -> Bool {
     :range(field, low, high) =>
       suits(low, field) and suits(high, field) and level(low) <= level(high)
     :interlock(Interlock { trigger, above, limited, restriction }) => suits(above, trigger)
+      and trigger != limited
+      and (trigger, limited) is not (:speed, :ramp | :soak | :hold)
+        | (:ramp | :soak | :hold, :speed)
       and if restriction is :at_most(most) { suits(most, limited) } else { limited.part is :batch }
     :band(Band { low, high, at_most, .. }) => suits(low, :soak)
       and suits(high, :soak)

@@ -82,16 +82,15 @@ fn describe_condition(condition: Condition) -> Text {
 
 fn describe_field(recipe: Recipe, field: Field, step: Size) -> Text {
   require field.part is :batch or step < recipe.steps(field.part)
+  claim if recipe.setpoint(field, step) is none { result == "{field.label} is missing" }
+  claim if recipe.setpoint(field, step)?.to_working() is some(working) {
+    result == "{field.label} is {describe_number(working)}"
+  }
 
   describe_setpoint(field.label, recipe.setpoint(field, step))
 }
 
 fn describe_setpoint(label: Str, stored: Setpoint?) -> Text {
-  claim if stored is none { result == "{label} is missing" }
-  claim if stored?.to_working() is some(working) {
-    result == "{label} is {describe_number(working)}"
-  }
-
   value = match Reading.of(stored) {
     :missing => "missing"
     :not_finite(setpoint) => if setpoint.value.to_f32().is_nan() {
