@@ -1,20 +1,24 @@
 # Notes
 
 ## Open questions
-1. **May a plant's file be refused because its listing would be too large?** `--rules` adds rules 1 to
-   8, so the listing of a file that's just under 1,000,000 bytes can be over that, and couldn't be
-   given back. Such a file is refused, to keep rule 8 below. It takes some 900,000 leading zeros.
+1. **May an amendment take away a field's last range?** By the ticket's words it could, by giving that
+   range's number to another rule. But what `--rules` then prints couldn't be given back as a plant's
+   file, so such an amendment is refused, to keep rule 8 below. Standard error names the field and no
+   line, since any line could have given it a new range.
+2. **May an amendment be refused because the amended rules' listing would be too large?** Two files
+   that each fit can list as more than 1,000,000 bytes together. That's refused too, for the same
+   reason. It takes some 900,000 leading zeros.
 
 ## What must always hold
-1. Under any plant's rules, the violation that I'm shown is the first one that a full pass over every
-   rule would show.
+1. Under any plant's rules, amended or not, the violation that I'm shown is the first one that a full
+   pass over every rule would show.
 2. A recipe that passes the quick check passes the full one too.
 3. A setpoint that's converted to the working unit and back has the same 16 bits as before.
-4. Under any plant's rules, a missing field is reported first, and never taken for zero.
-5. No recipe passes that breaks a rule, whether that's built in or in the plant's file, and whichever
-   units the recipe and the rule are in.
+4. Under any plant's rules, amended or not, a missing field is reported first, and never taken for zero.
+5. No recipe passes that breaks a rule of the amendment, or a built-in or plant's rule that applies and
+   that the amendment didn't replace, whichever units the recipe and the rule are in.
 6. A file that's damaged or can't be read never counts as passed, and doesn't hide the others.
-7. A plant's file that isn't wholly understood checks nothing.
+7. A plant's file or an amendment that isn't wholly understood checks nothing.
 8. What `--rules` prints, given back as a plant's file, gives the same reports.
 
 ## Other rules
@@ -45,7 +49,10 @@
 - No two names are printed alike. A byte that isn't UTF-8 is shown as in `\x{e4}`, a control
   character as in `\x0a`, and a backslash before an x as `\x5c`.
 - If one file is unreadable and another breaks a rule, the exit code is 2.
-- Giving `--plant` twice is refused, with exit code 2, so that neither file is passed over.
+- Giving `--plant` or `--amend` twice is refused, with exit code 2, so that neither file is passed over.
+- A plant's file is refused if its listing, with rules 1 to 8, would be over 1,000,000 bytes.
+- An amendment can't replace rules 1 to 8. Like a plant's file, it may only repeat them exactly.
+- An amendment's rule may be looser than the one that it replaces, or of another kind or field.
 - In a plant's file, a limit needs a digit on each side of its point, so `.5` and `5.` are refused. Its
   maximum of 65504 is in the unit that it's written in.
 - A limit or a plant's rule number may have leading zeros, and is printed with them.
