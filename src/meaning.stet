@@ -69,7 +69,7 @@ spec fn passes_through(band: Band, start: Int, soak: Int) -> Bool {
 pub spec fn line_of(rule: Rule) -> [u8] {
   opaque
 
-  "rule " + rule.number + ": " + words_of(rule.condition)
+  "rule " + rule.number.digits + ": " + words_of(rule.condition)
 }
 
 pub spec fn words_of(condition: Condition) -> [u8] {

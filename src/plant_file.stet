@@ -63,12 +63,13 @@ fn read_lines(lines: [[u8]]) -> List<Rule> fails BadPlant {
   for index, bytes in lines {
     // This is the proof's idea: the rules so far are those of the lines so far.
     invariant are_rules_of(rules, lines[..index])
-    invariant number_of(rules[rules.size - 1]) == max(previous, 8)
+    invariant rules[rules.size - 1].number.value == max(previous, 8)
 
     line = bytes.utf8() else fail :bad_line(index + 1, "this isn't UTF-8")
     if line.is_empty() or line.starts_with("#") { continue }
 
-    (number, rule) = rule_text.read(line) catch e { fail :bad_line(index + 1, "{e}") }
+    rule = rule_text.read(line) catch e { fail :bad_line(index + 1, "{e}") }
+    number = rule.number.value
     if number <= previous {
       fail :bad_line(index + 1, "the numbers must rise, but rule {number} follows rule {previous}")
     }
@@ -94,7 +95,7 @@ pub spec fn are_rules_of(rules: [Rule], lines: [[u8]]) -> Bool {
     }
     and every i in 8..rules.size { lines.has(meaning.line_of(rules[i])) }
     and every rule in rules { meaning.is_allowed(rule.condition) }
-    and every i in 1..rules.size { number_of(rules[i - 1]) < number_of(rules[i]) <= 999 }
+    and every i in 1..rules.size { rules[i - 1].number.value < rules[i].number.value <= 999 }
 }
 
 pub spec fn lines_of(bytes: [u8]) -> [[u8]] {
@@ -103,5 +104,3 @@ pub spec fn lines_of(bytes: [u8]) -> [[u8]] {
 }
 
 pub spec fn is_ignored(line: [u8]) -> Bool { line.size == 0 or line[0] == '#' }
-
-spec fn number_of(rule: Rule) -> Int { value_of_digits(rule.number, 10) }

@@ -1,11 +1,11 @@
 // The built-in rules, in their published order.
 import ./limit { Limit }
 import ./recipe { Field }
-import ./rule { Condition, Interlock, Rule, can_tie }
+import ./rule { Condition, Interlock, Rule, RuleNumber, can_tie }
 
 // Rules 1 to 8. They always come first, so that no other fault can hide a missing field.
 pub const required: List<Rule> =
-  Field.all.map(field => Rule { number: "{Int(field) + 1}", condition: :required(field) })
+  Field.all.map(field => Rule { number: numbered(Int(field) + 1), condition: :required(field) })
 
 pub const rules: List<Rule> = required + [
   range(9, :ramp, "0.25 °C/min", "15 °C/min"),
@@ -24,7 +24,10 @@ pub const rules: List<Rule> = required + [
 ]
 
 fn range(number: Int, field: Field, low: Str, high: Str) -> Rule {
-  Rule { number: "{number}", condition: :range(field, limit_on(field, low), limit_on(field, high)) }
+  Rule {
+    number: numbered(number),
+    condition: :range(field, limit_on(field, low), limit_on(field, high)),
+  }
 }
 
 // With no `at_most`, the limited field is forbidden.
@@ -37,7 +40,11 @@ fn interlock(number: Int, trigger: Field, above: Str, limited: Field, at_most: S
     restriction: if at_most is some(most) { :at_most(limit_on(limited, most)) } else { :forbidden },
   })
 
-  Rule { number: "{number}", condition }
+  Rule { number: numbered(number), condition }
+}
+
+fn numbered(number: Int) -> RuleNumber {
+  RuleNumber.read("{number}") else panic("a built-in rule's number isn't negative")
 }
 
 // This runs when the program is built, so a mistake above stops the build.

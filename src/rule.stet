@@ -5,8 +5,11 @@ import ./units { Working }
 
 must not panic
 
-// `number` is kept as it was written, since it's only printed. A rule's position gives its order.
-pub data Rule { number: Text, condition: Condition }
+pub data Rule { number: RuleNumber, condition: Condition }
+
+// A number is printed as its `digits`, such as "009", and is compared by its `value`.
+pub type RuleNumber { pub readonly digits: Text, pub readonly value: Int }
+  claim @value == value_of_digits(@digits, 10)
 
 pub type Condition =
   | required(Field)
@@ -27,6 +30,10 @@ pub type Restriction = at_most(Limit) | forbidden
 pub data Band { direction: Direction, low: Limit, high: Limit, at_most: Limit }
 
 pub type Direction = heating | cooling
+
+pub fn RuleNumber.read(digits: Str) -> RuleNumber? {
+  RuleNumber { digits, value: try digits.parse_digits(10) }
+}
 
 pub fn can_tie(a: Field, b: Field) -> Bool {
   a != b and (a.part == b.part or a.part is :batch or b.part is :batch)

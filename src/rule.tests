@@ -1,9 +1,9 @@
 import ./recipe { Segment }
-import ./samples { band, changed, limit_of, set, stoneware }
+import ./samples { band, changed, limit_of, number_of, set, stoneware }
 
 // The segments or stages, from 1, at which a recipe breaks the condition.
 fn broken_at(condition: Condition, recipe: Recipe) -> List<Int> {
-  rule = Rule { number: "9", condition }
+  rule = Rule { number: number_of("9"), condition }
   var steps = List<Int>()
   for step in 0..recipe.steps(rule.part()) {
     if not rule.is_kept(recipe, step) { steps.push(step + 1) }

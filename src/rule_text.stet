@@ -3,7 +3,7 @@ import ./limit { BadLimit, Limit }
 import ./meaning
 import ./published
 import ./recipe { Field }
-import ./rule { Band, Condition, Direction, Interlock, Restriction, Rule, can_tie }
+import ./rule { Band, Condition, Direction, Interlock, Restriction, Rule, RuleNumber, can_tie }
 import ./wording
 
 must only panic explicitly
@@ -25,26 +25,24 @@ BadRule is Shown {
   fn text(self) -> Text { @message }
 }
 
-// Returns the value of the rule's number, and the rule.
-pub fn read(line: Str) -> (Int, Rule) fails BadRule | BadLimit {
+pub fn read(line: Str) -> Rule fails BadRule | BadLimit {
   // No part of the line is passed over or changed.
-  claim if succeeds { meaning.line_of(result.1) == line }
-  claim if succeeds { meaning.is_allowed(result.1.condition) }
-  claim if succeeds {
-    1 <= result.0 <= 999 and result.0 == value_of_digits(result.1.number, 10)
+  claim if succeeds { meaning.line_of(result) == line }
+  claim if succeeds { meaning.is_allowed(result.condition) }
+  claim if succeeds { 1 <= result.number.value <= 999 }
+  claim if succeeds and result.number.value <= 8 {
+    result == published.required[result.number.value - 1]
   }
-
-  claim if succeeds and result.0 <= 8 { result.1 == published.required[result.0 - 1] }
 
   (digits, words) = split(after("rule ", line), ": ")
-  number = digits.parse_digits(10) else fail BadRule.bad_number
-  if number < 1 or number > max_number { fail BadRule.bad_number }
-  if published.required.get(number - 1) is some(required) {
+  number = RuleNumber.read(digits) else fail BadRule.bad_number
+  if number.value < 1 or number.value > max_number { fail BadRule.bad_number }
+  if published.required.get(number.value - 1) is some(required) {
     if line != wording.describe_rule(required) { fail BadRule.reworded }
-    return (number, required)
+    return required
   }
 
-  (number, Rule { number: digits, condition: read_condition(words) })
+  Rule { number, condition: read_condition(words) }
 }
 
 fn read_condition(words: Str) -> Condition fails BadRule | BadLimit {

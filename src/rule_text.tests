@@ -1,4 +1,4 @@
-import ./samples { band, limit_of, units_of }
+import ./samples { band, limit_of, number_of, units_of }
 
 const forms: List<Text> = [
   "rule 3: hold time must be set",
@@ -11,15 +11,17 @@ const forms: List<Text> = [
 ]
 
 test "each form is read, and printed as it was written" {
-  for line in forms { expect wording.describe_rule(read(line).1) == line }
+  for line in forms { expect wording.describe_rule(read(line)) == line }
   condition = band(:cooling, "1100 °C", "1300 °C", "3 °C/min")
-  expect read(forms[6]) == (999, Rule { number: "999", condition })
-  expect read(forms[1]).1.condition == :range(:ramp, limit_of("0.1 °C/min"), limit_of("27 °F/min"))
+  expect read(forms[6]) == Rule { number: number_of("999"), condition }
+  expect read(forms[4]).number.value == 22
+  expect read(forms[1]).condition == :range(:ramp, limit_of("0.1 °C/min"), limit_of("27 °F/min"))
 }
 
 test "each built-in rule reads back from its words" {
   for index, rule in published.rules {
-    expect read(wording.describe_rule(rule)) == (index + 1, rule)
+    expect read(wording.describe_rule(rule)) == rule
+    expect rule.number.value == index + 1
   }
 }
 

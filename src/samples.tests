@@ -4,7 +4,7 @@ import half { F16 }
 import sim
 import ./limit { Limit }
 import ./recipe { Additives, Field, Recipe, Segment }
-import ./rule { Band, Condition, Direction }
+import ./rule { Band, Condition, Direction, RuleNumber }
 import ./units { Quantity, Setpoint, Unit }
 
 // The least that a plant's file can hold.
@@ -28,6 +28,10 @@ pub fn limit_of(text: Str) -> Limit {
   }
 
   panic("that isn't a limit")
+}
+
+pub fn number_of(digits: Str) -> RuleNumber {
+  RuleNumber.read(digits) else panic("that isn't a number")
 }
 
 pub fn band(direction: Direction, low: Str, high: Str, at_most: Str) -> Condition {

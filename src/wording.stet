@@ -15,7 +15,7 @@ pub fn describe_violation(rules: [Rule], recipe: Recipe, violation: Violation) -
   require violation.rule < rules.size
   require violation.step < recipe.steps(rules[violation.rule].part())
 
-  spec number = rules[violation.rule].number
+  spec number = rules[violation.rule].number.digits
   claim match rules[violation.rule].part() {
     :segment => result.starts_with("rule {number}, segment {violation.step + 1}: ")
     :stage => result.starts_with("rule {number}, stage {violation.step + 1}: ")
@@ -47,7 +47,7 @@ pub fn describe_violation(rules: [Rule], recipe: Recipe, violation: Violation) -
     }
   }
 
-  "rule {rule.number}{place}: {values}, but {describe_condition(rule.condition)}"
+  "rule {rule.number.digits}{place}: {values}, but {describe_condition(rule.condition)}"
 }
 
 pub fn list_rules(rules: [Rule]) -> Text {
@@ -59,7 +59,7 @@ pub fn list_rules(rules: [Rule]) -> Text {
 pub fn describe_rule(rule: Rule) -> Text {
   claim result == meaning.line_of(rule)
 
-  "rule {rule.number}: {describe_condition(rule.condition)}"
+  "rule {rule.number.digits}: {describe_condition(rule.condition)}"
 }
 
 fn describe_condition(condition: Condition) -> Text {

@@ -2,7 +2,7 @@ import half { F16 }
 import ./limit { Limit }
 import ./published
 import ./rule { Restriction }
-import ./samples { band, changed, limit_of, set, stoneware, units_of }
+import ./samples { band, changed, number_of, limit_of, set, stoneware, units_of }
 import ./units { Unit }
 
 // What's reported when one field of the sample's second step is changed.
@@ -102,7 +102,7 @@ test "a value is shown as a published limit only if it's exactly that" {
 }
 
 test "a rule goes by its own number, and not by its position" {
-  rules = [Rule { number: "030", condition: :required(:hold) }]
+  rules = [Rule { number: number_of("030"), condition: :required(:hold) }]
   expect list_rules(rules) == "rule 030: hold time must be set\n"
   expect describe_violation(rules, stoneware(), Violation { rule: 0, step: 1 })
     .starts_with("rule 030, segment 2: ")
@@ -115,7 +115,9 @@ test "a maximum of 0 isn't reworded as forbidding" {
 }
 
 test "a heating or cooling rule names where the segment starts" {
-  rules = [Rule { number: "31", condition: band(:cooling, "550 °C", "1112 °F", "2 °C/min") }]
+  rules = [
+    Rule { number: number_of("31"), condition: band(:cooling, "550 °C", "1112 °F", "2 °C/min") },
+  ]
   recipe = changed(stoneware(), :soak, 0, set(932.0, :fahrenheit))
   expect describe_violation(rules, recipe, Violation { rule: 0, step: 0 })
     == "rule 31, segment 1: start temperature is 20 °C, soak temperature is 932 °F (500 °C) and ramp "
