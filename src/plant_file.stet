@@ -40,20 +40,21 @@ pub fn parse(bytes: [u8]) -> List<Rule> fails BadPlant {
     }
   }
 
+  rules = read_rules(bytes)
+  if field_without_range(rules) is some(field) { fail :no_range(field) }
+  if not listing_fits(rules) { fail :listing_too_large }
+  rules
+}
+
+// Like `parse`, but only tests the lines, and not the rules as a whole.
+pub fn read_rules(bytes: [u8]) -> List<Rule> fails BadPlant {
+  claim if succeeds { are_rules_of(result, lines_of(bytes)) }
+
   text = bytes.strip_prefix(byte_order_mark) else bytes
   lines = text.split('\n').list().map(line => line.trim_chars(padding))
   prove lines.size == lines_of(bytes).size
   prove every i, line in lines { line == lines_of(bytes)[i] }
-  rules = read_lines(lines)
-  for field in Field.all {
-    if not rules.any(rule => is_range_of(field, rule)) { fail :no_range(field) }
-  }
-
-  prove every field: Field { Field.all[Int(field)] == field }
-
-  // What `--rules` prints has to fit in a plant's file too.
-  if wording.list_rules(rules).size > max_size { fail :listing_too_large }
-  rules
+  read_lines(lines)
 }
 
 fn read_lines(lines: [[u8]]) -> List<Rule> fails BadPlant {
@@ -80,6 +81,18 @@ fn read_lines(lines: [[u8]]) -> List<Rule> fails BadPlant {
 
   rules
 }
+
+pub fn field_without_range(rules: [Rule]) -> Field? {
+  for field in Field.all {
+    if not rules.any(rule => is_range_of(field, rule)) { return field }
+  }
+
+  prove every field: Field { Field.all[Int(field)] == field }
+  none
+}
+
+// What `--rules` prints has to fit in a plant's file too.
+pub fn listing_fits(rules: [Rule]) -> Bool { wording.list_rules(rules).size <= max_size }
 
 fn is_range_of(field: Field, rule: Rule) -> Bool {
   rule.condition is :range(own, _, _) and own == field

@@ -1,0 +1,69 @@
+import ./published
+import ./rule_text { BadRule }
+import ./samples { ranges }
+import ./wording
+
+const required = wording.list_rules(published.required)
+const built_in = wording.list_rules(published.rules)
+const slow = "binder above 3 % limits ramp rate to 2 °C/min"
+
+fn amended(amendment: [u8]) -> Text { wording.list_rules(apply(published.rules, amendment)) }
+
+fn problem(amendment: [u8]) -> Text {
+  _ = apply(published.rules, amendment) catch e { return "{e}" }
+  "none"
+}
+
+test "an amendment with no rules of its own changes nothing" {
+  expect amended(each("", "\u{feff}", "# Nothing yet\r\n\n", required, built_in)) == built_in
+}
+
+test "a number in use replaces its rule, matched by value and shown as written" {
+  line = "rule {each("9", "009")}: ramp rate must be from 0.1 °C/min to 8 °C/min"
+  expect amended(line)
+    == built_in.replace("rule 9: ramp rate must be from 0.25 °C/min to 15 °C/min", line)
+}
+
+test "other rules are added in order of value, and not of their digits" {
+  plant = plant_file.parse(ranges.replace("rule 9:", "rule 09:") + "rule 0200: {slow}")
+  rules = apply(plant, "rule 30: {slow}\nrule 100: {slow}\nrule 00999: {slow}")
+  expect rules[8..].map(rule => rule.number.digits).join(" ")
+    == "09 10 11 12 13 14 15 16 30 100 0200 00999"
+}
+
+test "rules 1 to 8 can't be replaced" {
+  for number in 1..=8 {
+    expect problem("# a\nrule {number}: {slow}") == "line 2: {BadRule.reworded.message}"
+  }
+}
+
+test "the first bad line is named, as in a plant's file" {
+  expect problem("rule 95: {slow}\n\nrule {each("095", "20")}: {slow}\nwhat")
+    .starts_with("line 3: the numbers must rise")
+  expect problem("rule 11: {slow}\nrule 1000: {slow}") == "line 2: {BadRule.bad_number.message}"
+  expect problem(['\n', '#', 0xb0]) == "line 2: this isn't UTF-8"
+}
+
+test "a field's last range can be moved, but not taken away" {
+  field = each(Field.all)
+  number = 9 + Int(field)
+  replaced = "rule {number}: {slow}\n"
+  expect problem(replaced) == "once it's applied, {field.label} has no range"
+
+  range = built_in.lines()[number - 1]
+  moved = range.replace("rule {number}:", "rule 50:") + "\n"
+  expect amended(replaced + moved) == built_in.replace("{range}\n", replaced) + moved
+}
+
+test "an amendment is refused if the amended listing couldn't be given back" {
+  line = "21: {slow}\n"
+  zeros = "0".repeat(plant_file.max_size - built_in.size - "rule {line}".size)
+  fitting = apply(published.rules, "rule {zeros}{line}")
+  expect wording.list_rules(fitting).size == plant_file.max_size
+  expect plant_file.parse(wording.list_rules(fitting)) == fitting
+  expect problem("rule 0{zeros}{line}")
+    == "once it's applied, the rules would have more than 1000000 bytes"
+
+  // A rule that's replaced takes no room.
+  expect amended("rule {line}") == wording.list_rules(apply(fitting, "rule {line}"))
+}
