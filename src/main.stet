@@ -1,6 +1,7 @@
 import cli
 import io
 import system
+import ./amendment
 import ./panel_file
 import ./plant_file
 import ./published
@@ -17,9 +18,12 @@ data Options {
   all: Bool,              // report every violation, and not just the first
   rules: Bool,            // list the rules in their published order
   plant: cli.File?,       // use this file's rules in place of the built-in ranges and interlocks
+  amend: cli.File?,       // add this file's rules, each in place of any that has its number
 } where rules == paths.is_empty(), "give either a PATH to check or --rules"
 
-Options is cli.Cli { paths as "PATH", plant as "--plant FILE" }
+Options is cli.Cli {
+  paths as "PATH", plant as "--plant FILE", amend as "--amend FILE"
+}
 
 data Outcome { name: Text, verdict: Verdict }
 
@@ -172,23 +176,22 @@ fn run(rules: [Rule], options: Options) -> u8 {
   worst
 }
 
-// Runs the command under the plant's rules, or else the built-in ones, and returns the exit code.
+// Runs the command under the plant's rules, or else the built-in ones, as amended, and returns the
+// exit code.
 fn run_with_chosen_rules(options: Options) -> u8 {
-  // The rules are all those in the plant's file, and are the built-in ones only if none is named.
+  // The rules are amended exactly if an amendment is named.
   claim before run(rules, given) {
     identical(given, options)
-      and if options.plant is none {
-        rules == published.rules
+      and if options.amend is none {
+        are_unamended(rules, options)
       } else {
-        last plant_file.parse returned parsed and parsed == rules
+        last amendment.apply returned amended and amended == rules
       }
   }
 
-  claim before plant_file.parse(bytes) {
-    last io.read(path, max_bytes) returned contents
-      and contents == bytes
-      and max_bytes == 1_000_000
-      and options.plant?.path() == path
+  claim before plant_file.parse(bytes) { was_read_from(options.plant, bytes) }
+  claim before amendment.apply(earlier, bytes) {
+    are_unamended(earlier, options) and was_read_from(options.amend, bytes)
   }
 
   // It's only a bad file that stops the run, and then nothing is checked or printed.
@@ -199,18 +202,42 @@ fn run_with_chosen_rules(options: Options) -> u8 {
   claim run called
     or (succeeds
       and result == 2
-      and (io.read failed _ or plant_file.parse failed _)
+      and (io.read failed _ or plant_file.parse failed _ or amendment.apply failed _)
       and verdict.judge never called
       and io.printed() == "")
 
-  file = options.plant else return run(published.rules, options)
-  bytes = io.read(file.path(), plant_file.max_size) catch e { return refuse(file, "{e.reason}") }
-  rules = plant_file.parse(bytes) catch e { return refuse(file, "{e}") }
+  var rules = copy published.rules
+  if options.plant is some(file) {
+    bytes = io.read(file.path(), plant_file.max_size) catch e { return refuse(file, "{e.reason}") }
+    rules = plant_file.parse(bytes) catch e { return refuse(file, "{e}") }
+  }
+
+  if options.amend is some(file) {
+    bytes = io.read(file.path(), plant_file.max_size) catch e { return refuse(file, "{e.reason}") }
+    rules = amendment.apply(rules, bytes) catch e { return refuse(file, "{e}") }
+  }
+
   run(rules, options)
 }
 
-fn refuse(plant: cli.File, reason: Str) -> u8 {
-  io.report(2, "recipe-check: {escaped(plant.text())}: {system.unquoted_line(reason)}")
+fn refuse(file: cli.File, reason: Str) -> u8 {
+  io.report(2, "recipe-check: {escaped(file.text())}: {system.unquoted_line(reason)}")
+}
+
+// The rules are all those in the plant's file, and are the built-in ones only if none is named.
+spec fn are_unamended(rules: [Rule], options: Options) -> Bool {
+  if options.plant is none {
+    rules == published.rules
+  } else {
+    last plant_file.parse returned parsed and parsed == rules
+  }
+}
+
+spec fn was_read_from(file: cli.File?, bytes: [u8]) -> Bool {
+  last io.read(path, max_bytes) returned contents
+    and contents == bytes
+    and max_bytes == 1_000_000
+    and file?.path() == path
 }
 
 spec fn is_report_up_to_date() -> Bool {
@@ -234,7 +261,7 @@ spec fn is_exit_code(code: u8) -> Bool {
 }
 
 fn main() -> u8 {
-  // Otherwise a second `--plant` would silently drop the first one's rules.
+  // Otherwise a second `--plant` or `--amend` would silently drop the first one's rules.
   options = cli.read<Options>("recipe-check", reject_repeats: true) catch e { return cli.report(e) }
   run_with_chosen_rules(options) catch e {
     io.report(3, "recipe-check: the output is incomplete: {e}")

@@ -337,3 +337,154 @@ test "a plant's file that's absent or given twice checks nothing" with scenarios
     expect run_command("--all --all good") == CommandResult { stdout: "good: ok\n" }
   })
 }
+
+const works = """
+  # Works rules
+  rule 10: ramp rate must be from 0.25 °C/min to 10 °C/min
+  rule 20: soak temperature must be from 20 °C to 1300 °C
+  rule 30: hold time must be from 0 min to 720 min
+  rule 40: mixer speed must be from 10 rpm to 1500 rpm
+  rule 50: deflocculant must be from 0 % to 1 %
+  rule 60: binder must be from 0 % to 5 %
+  rule 70: fiber must be from 0 % to 3 %
+  rule 80: pore former must be from 0 % to 20 %
+  rule 90: soak temperature above 1100 °C limits ramp rate to 5 °C/min
+  rule 200: mixer speed above 600 rpm forbids fiber
+
+  """
+
+const kiln_2 = """
+  rule 15: heating between 550 °C and 600 °C limits ramp rate to 2 °C/min
+  rule 090: soak temperature above 2012 °F limits ramp rate to 3 °C/min
+  rule 100: binder above 0.5 % limits ramp rate to 4 °C/min
+
+  """
+
+fn with_amendment(text: Str, scene: fn()) {
+  with_plant(works, () => {
+    write_file("amend.txt", text)
+    write_file("anneal", export(firing([(2.0, 560.0, 10.0), (0.125, 460.0, 12.0)])))
+    scene()
+  })
+}
+
+test "an amendment replaces one built-in rule, and the others still apply" with scenarios {
+  words = "ramp rate must be from 0.1 °C/min to 8 °C/min"
+  with_amendment("# Thick castings cool slowly\nrule 9: {words}\n", () => {
+    write_file("fast", export(firing([(2.0, 100.0, 10.0), (10.0, 900.0, 96.0)])))
+    write_file("hot", export(firing([(2.0, 900.0, 10.0), (2.0, 1310.0, 40.0)])))
+    stdout = "anneal: ok\n"
+      + "fast: rule 9, segment 2: ramp rate is 10 °C/min, but {words}\n"
+      + "hot: rule 10, segment 2: soak temperature is 1310 °C, "
+      + "but soak temperature must be from 20 °C to 1300 °C\n"
+    expect run_command("--amend amend.txt anneal fast hot")
+      == CommandResult { exit_code: 1, stdout }
+  })
+}
+
+test "a plant's rules and an amendment's apply together, in order of number" with scenarios {
+  with_amendment(kiln_2, () => {
+    var rushed = firing([(2.0, 100.0, 10.0), (6.0, 1310.0, 48.0)])
+    rushed.speeds = [set(700.0, :rpm)]
+    rushed.additives.fiber = set(1.0, :percent)
+    write_file("rushed", export(rushed))
+    first = "rushed: rule 15, segment 2: start temperature is 100 °C, "
+      + "soak temperature is 1310 °C and ramp rate is 6 °C/min, "
+      + "but heating between 550 °C and 600 °C limits ramp rate to 2 °C/min\n"
+    expect run_command("--plant plant.txt --amend amend.txt rushed")
+      == CommandResult { exit_code: 1, stdout: first }
+
+    stdout = first
+      + "rushed: rule 20, segment 2: soak temperature is 1310 °C, "
+      + "but soak temperature must be from 20 °C to 1300 °C\n"
+      + "rushed: rule 090, segment 2: soak temperature is 1310 °C and ramp rate is 6 °C/min, "
+      + "but soak temperature above 2012 °F limits ramp rate to 3 °C/min\n"
+      + "rushed: rule 100, segment 2: binder is 1 % and ramp rate is 6 °C/min, "
+      + "but binder above 0.5 % limits ramp rate to 4 °C/min\n"
+      + "rushed: rule 200, stage 1: mixer speed is 700 rpm and fiber is 1 %, "
+      + "but mixer speed above 600 rpm forbids fiber\n"
+    expect run_command("--amend amend.txt --all --plant plant.txt rushed")
+      == CommandResult { exit_code: 1, stdout }
+  })
+}
+
+test "--rules lists the amended rules, each as its own file wrote it" with scenarios {
+  with_amendment(kiln_2, () => {
+    (plant, own) = (works.lines(), kiln_2.lines())
+    required = run_command("--rules").stdout.lines()[..8].join("\n")
+    stdout = "{required}\n{plant[1]}\n{own[0]}\n{plant[2..9].join("\n")}\n"
+      + "{own[1]}\n{own[2]}\n{plant[10]}\n"
+    expect run_command("--rules --plant plant.txt --amend amend.txt") == CommandResult { stdout }
+  })
+}
+
+test "a rule can be replaced by one of another kind" with scenarios {
+  words = "heating between 1100 °C and 1300 °C limits ramp rate to 5 °C/min"
+  with_amendment("rule 17: {words}\n", () => {
+    write_file("crystal", export(firing([(2.0, 1300.0, 10.0), (10.0, 1112.0, 96.0)])))
+    write_file("climb", export(firing([(2.0, 900.0, 10.0), (10.0, 1112.0, 34.0)])))
+    stdout = "crystal: ok\nclimb: rule 17, segment 2: start temperature is 900 °C, "
+      + "soak temperature is 1112 °C and ramp rate is 10 °C/min, but {words}\n"
+    expect run_command("--amend amend.txt crystal climb") == CommandResult { exit_code: 1, stdout }
+  })
+}
+
+test "an amendment with no rules leaves the reports as they were" with scenarios {
+  with_amendment("# Nothing yet\n\n", () => {
+    recipe = firing([(20.0, 100.0, 96.0), (2.0, 900.0, 0.0)])
+    write_file("no-hold", export(changed(recipe, :hold, 1, none)))
+    stdout = "anneal: rule 9, segment 2: ramp rate is 0.125 °C/min, "
+      + "but ramp rate must be from 0.25 °C/min to 15 °C/min\n"
+      + "no-hold: rule 3, segment 2: hold time is missing, but hold time must be set\n"
+    expect run_command("--amend amend.txt anneal no-hold") == CommandResult { exit_code: 1, stdout }
+  })
+}
+
+test "a bad amendment checks nothing, and is named with its fault" with scenarios {
+  (text, reason) = each(
+    (
+      "# Kiln 3\nrule 95: binder above 3 % limits ramp rate to 2 °C/min\n"
+        + "rule 95: binder above 4 % limits ramp rate to 1 °C/min\n",
+      "line 3: the numbers must rise, but rule 95 follows rule 95",
+    ),
+    (
+      "rule 30: binder above 3 % limits ramp rate to 2 °C/min\n",
+      "once it's applied, hold time has no range",
+    ),
+  )
+
+  with_amendment(text, () => {
+    rest = each("anneal", "--all anneal", "--rules")
+    expect run_command("--plant plant.txt --amend amend.txt {rest}")
+      == CommandResult { exit_code: 2, stderr: "recipe-check: amend.txt: {reason}\n" }
+  })
+}
+
+test "if both files are bad, the plant's is the one that's named" with scenarios {
+  with_amendment("rule 95: binder above 3 % limits ramp rate to 2 rpm\n", () => {
+    write_file("plant.txt", works.replace("720 min", "12 h"))
+    stderr = "recipe-check: plant.txt: "
+      + "line 4: expected a space and then min or s after the limit's number\n"
+    expect run_command("--amend {each("amend.txt", "absent")} --plant plant.txt anneal")
+      == CommandResult { exit_code: 2, stderr }
+  })
+}
+
+test "an amendment can't make up for a range that the plant's file lacks" with scenarios {
+  fiber = "rule 70: fiber must be from 0 % to 3 %\n"
+  with_amendment(fiber, () => {
+    write_file("plant.txt", works.replace(fiber, ""))
+    expect run_command("--plant plant.txt --amend amend.txt good")
+      == CommandResult { exit_code: 2, stderr: "recipe-check: plant.txt: fiber has no range\n" }
+  })
+}
+
+test "an amendment that's absent or given twice checks nothing" with scenarios {
+  with_amendment(kiln_2, () => {
+    expect run_command("--amend absent good")
+      == CommandResult { exit_code: 2, stderr: "recipe-check: absent: no such file or folder\n" }
+    stderr = "recipe-check: --amend was given twice (see --help)\n"
+    expect run_command("--amend amend.txt --amend amend.txt good")
+      == CommandResult { exit_code: 2, stderr }
+  })
+}
