@@ -1,7 +1,7 @@
 #!/usr/bin/env python3
 # Runs the built program, $PROGRAM, on a nightly archive and on the largest files, under the built-in
-# rules and under made-up plants'. It compares every line of the report with a model that uses
-# Python's own 16-bit floats and exact fractions.
+# rules and under made-up plants' and amendments. It compares every line of the report with a model
+# that uses Python's own 16-bit floats and exact fractions.
 import collections
 import decimal
 import functools
@@ -230,6 +230,23 @@ def any_plant(count):
     return list(zip(sorted(random.sample(range(9, 1000), count)), rules))
 
 
+def any_amendment(earlier, count):
+    """Returns up to that many rules. Many take an earlier rule's number, and some have zeros."""
+    used = [int(number) for number, _ in earlier]
+    numbers = {random.choice([random.choice(used), random.randrange(9, 1000)]) for _ in range(count)}
+    return [("0" * random.randrange(3) + str(number), any_rule()) for number in sorted(numbers)]
+
+
+def amended(earlier, amendment):
+    by_value = {int(number): (number, rule) for number, rule in earlier + amendment}
+    return [by_value[value] for value in sorted(by_value)]
+
+
+def without_range(rules):
+    return [field for field in FIELDS
+            if not any(rule.words.startswith(f"{field} must be from ") for _, rule in rules)]
+
+
 def listing(rules):
     return [f"rule {number}: {rule.words}" for number, rule in rules]
 
@@ -245,6 +262,12 @@ def expect(arguments, exit_code, wanted):
     found = run.stdout.decode().splitlines()
     assert found == wanted, next(pair for pair in zip(found + [None], wanted + [None])
                                  if pair[0] != pair[1])
+
+
+def expect_refusal(arguments, message):
+    run = subprocess.run([os.environ["PROGRAM"], *arguments], capture_output=True)
+    assert (run.returncode, run.stdout) == (2, b""), run
+    assert run.stderr.decode() == f"recipe-check: {message}\n", run
 
 
 def compare(arguments, recipes, rules):
@@ -299,6 +322,42 @@ save("long.rcp", long)
 compare(["--plant", "plant.txt", "long.rcp"], [("long.rcp", long)], REQUIRED + own)
 
 save_lines("plant.txt", ["#" * room, *listing(own)])
-run = subprocess.run([os.environ["PROGRAM"], "--plant", "plant.txt", "long.rcp"], capture_output=True)
-assert (run.returncode, run.stdout) == (2, b""), run
-assert run.stderr == b"recipe-check: plant.txt: it's too large\n", run
+expect_refusal(["--plant", "plant.txt", "long.rcp"], "plant.txt: it's too large")
+
+# Amendments to the built-in rules and to plants'. What --rules prints gives the same reports.
+outcomes = set()
+for turn in range(60):
+    has_plant = turn % 2 == 1
+    earlier = any_plant(8 + turn // 2) if has_plant else RULES[8:]
+    amendment = any_amendment(earlier, turn % 7)
+    save_lines("plant.txt", listing(earlier))
+    save_lines("amend.txt", listing(amendment))
+    options = ["--amend", "amend.txt"] + (["--plant", "plant.txt"] if has_plant else [])
+    rules = REQUIRED + amended(earlier, amendment)
+    recipes = archive[100 * turn:100 * turn + 100]
+    paths = [path for path, _ in recipes]
+    bare = without_range(rules)
+    outcomes.add((has_plant, bool(bare)))
+    if bare:
+        expect_refusal(options + paths, f"amend.txt: once it's applied, {bare[0]} has no range")
+        continue
+
+    expect([*options, "--rules"], 0, listing(rules))
+    compare(options + paths, recipes, rules)
+    save_lines("listed.txt", listing(rules))
+    compare(["--plant", "listed.txt", *paths], recipes, rules)
+
+# With and without a plant's file, some amendments were used and some were refused.
+assert len(outcomes) == 4, outcomes
+
+# The largest amendment replaces every rule of the largest plant's file.
+save_lines("plant.txt", ["#" * (room - 1), *listing(own)])
+amendment = any_plant(991)
+room = 1_000_000 - sum(len(line.encode()) + 1 for line in listing(amendment))
+save_lines("amend.txt", ["#" * (room - 1), *listing(amendment)])
+assert os.path.getsize("amend.txt") == 1_000_000
+arguments = ["--plant", "plant.txt", "--amend", "amend.txt", "long.rcp"]
+compare(arguments, [("long.rcp", long)], REQUIRED + amendment)
+
+save_lines("amend.txt", ["#" * room, *listing(amendment)])
+expect_refusal(arguments, "amend.txt: it's too large")
