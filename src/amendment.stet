@@ -1,6 +1,8 @@
 // Amends a list of rules by a file that's written like a plant's, but has only the rules that
 // differ.
-import ./plant_file { BadPlant }
+import ./blanks
+import ./meaning
+import ./plant_file { BadPlant, are_well_formed, is_ignored, lines_of }
 import ./recipe { Field }
 import ./rule { Rule }
 
@@ -21,6 +23,34 @@ BadAmendment is Shown {
 
 // Returns the amendment's rules, and the earlier ones that it doesn't replace, in order of number.
 pub fn apply(earlier: [Rule], bytes: [u8]) -> List<Rule> fails BadPlant | BadAmendment {
+  proved require are_well_formed(earlier)
+  claim if succeeds {
+    are_well_formed(result) and blanks.begins_with_required(result)
+  }
+
+  claim if succeeds { plant_file.has_every_range(result) }
+
+  // Each line that isn't ignored is one of the rules, word for word.
+  claim if succeeds {
+    every line in lines_of(bytes) {
+      is_ignored(line) or any rule in result { meaning.line_of(rule) == line }
+    }
+  }
+
+  // An earlier rule only goes if one of the lines has its number.
+  claim if succeeds {
+    every rule in earlier {
+      result.has(rule) or is_replaced(rule, result, lines_of(bytes))
+    }
+  }
+
+  // No rule is made up.
+  claim if succeeds {
+    every rule in result {
+      earlier.has(rule) or lines_of(bytes).has(meaning.line_of(rule))
+    }
+  }
+
   rules = merge(earlier, plant_file.read_rules(bytes))
 
   // What `--rules` prints has to be a good plant's file.
@@ -30,16 +60,45 @@ pub fn apply(earlier: [Rule], bytes: [u8]) -> List<Rule> fails BadPlant | BadAme
 }
 
 fn merge(earlier: [Rule], changes: [Rule]) -> List<Rule> {
+  proved require are_well_formed(earlier), are_well_formed(changes)
+  claim are_well_formed(result) and is_merged(result, earlier, changes)
+
   var rules = copy earlier
-  for change in changes { put(edit rules, change) }
+  for index, change in changes {
+    invariant are_well_formed(rules) and is_merged(rules, earlier, changes[..index])
+
+    put(edit rules, change)
+  }
+
   rules
 }
 
 fn put(edit rules: List<Rule>, take change: Rule) {
+  proved require are_well_formed(rules)
+  proved require meaning.is_allowed(change.condition), change.number.value <= 999
+  proved require change.number.value > 8 or rules[..8].has(change)
+  claim are_well_formed(rules) and is_merged(rules, old rules, [change])
+
   at = rules.partition_point(rule => rule.number.value < change.number.value)
   if at < rules.size and rules[at].number.value == change.number.value {
     rules[at] = change
   } else {
     rules.insert(at, change)
+  }
+}
+
+// The rules are the changes, and the earlier rules whose numbers no change has.
+spec fn is_merged(rules: [Rule], earlier: [Rule], changes: [Rule]) -> Bool {
+  every change in changes { rules.has(change) }
+    and every rule in earlier {
+      rules.has(rule) or any change in changes { change.number.value == rule.number.value }
+    }
+    and every rule in rules { earlier.has(rule) or changes.has(rule) }
+}
+
+// One of the lines is now the rule that has this one's number.
+pub spec fn is_replaced(rule: Rule, rules: [Rule], lines: [[u8]]) -> Bool {
+  any other in rules {
+    other.number.value == rule.number.value and lines.has(meaning.line_of(other))
   }
 }

@@ -206,6 +206,15 @@ fn run_with_chosen_rules(options: Options) -> u8 {
       and verdict.judge never called
       and io.printed() == "")
 
+  // The plant's file is settled first, so it's the one that's named if both are bad.
+  claim before refuse(file, _) {
+    if options.plant is none or plant_file.parse returned _ {
+      identical(options.amend, file)
+    } else {
+      identical(options.plant, file)
+    }
+  }
+
   var rules = copy published.rules
   if options.plant is some(file) {
     bytes = io.read(file.path(), plant_file.max_size) catch e { return refuse(file, "{e.reason}") }

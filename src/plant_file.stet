@@ -34,11 +34,7 @@ pub fn parse(bytes: [u8]) -> List<Rule> fails BadPlant {
     are_rules_of(result, lines_of(bytes)) and blanks.begins_with_required(result)
   }
 
-  claim if succeeds {
-    every field: Field {
-      any rule in result { rule.condition is :range(own, _, _) and own == field }
-    }
-  }
+  claim if succeeds { has_every_range(result) }
 
   rules = read_rules(bytes)
   if field_without_range(rules) is some(field) { fail :no_range(field) }
@@ -83,6 +79,8 @@ fn read_lines(lines: [[u8]]) -> List<Rule> fails BadPlant {
 }
 
 pub fn field_without_range(rules: [Rule]) -> Field? {
+  claim if result is none { has_every_range(rules) }
+
   for field in Field.all {
     if not rules.any(rule => is_range_of(field, rule)) { return field }
   }
@@ -99,16 +97,31 @@ fn is_range_of(field: Field, rule: Rule) -> Bool {
 }
 
 // Each line that isn't ignored is one of the rules, word for word. After the first eight, each rule
-// is one of the lines. They're all allowed, and their numbers rise.
+// is one of the lines.
 pub spec fn are_rules_of(rules: [Rule], lines: [[u8]]) -> Bool {
-  rules.size >= 8
-    and rules[..8] == published.required
+  are_well_formed(rules)
     and every line in lines {
       is_ignored(line) or any rule in rules { meaning.line_of(rule) == line }
     }
     and every i in 8..rules.size { lines.has(meaning.line_of(rules[i])) }
-    and every rule in rules { meaning.is_allowed(rule.condition) }
-    and every i in 1..rules.size { rules[i - 1].number.value < rules[i].number.value <= 999 }
+}
+
+// Rules 1 to 8 come first. All the rules are allowed, and their numbers rise.
+pub spec fn are_well_formed(rules: [Rule]) -> Bool {
+  rules.size >= 8
+    and rules[..8] == published.required
+    and every rule in rules {
+      meaning.is_allowed(rule.condition) and rule.number.value <= 999
+    }
+    and every j in 0..rules.size {
+      every i in 0..j { rules[i].number.value < rules[j].number.value }
+    }
+}
+
+pub spec fn has_every_range(rules: [Rule]) -> Bool {
+  every field: Field {
+    any rule in rules { rule.condition is :range(own, _, _) and own == field }
+  }
 }
 
 pub spec fn lines_of(bytes: [u8]) -> [[u8]] {

@@ -1,4 +1,5 @@
 // What's said of one export file.
+import ./amendment
 import ./blanks
 import ./check { Violation }
 import ./meaning
@@ -87,6 +88,23 @@ pub proof fn pass_breaks_no_line(plant: [u8], bytes: [u8], extent: Extent) {
         meaning.line_of(rule) == line and meaning.obeys(recipe, rule.condition)
       }
     }
+  }
+}
+
+// A passed recipe obeys each line of the amendment, and each earlier rule that no line replaced.
+pub proof fn pass_breaks_no_amended_rule(earlier: [Rule], file: [u8], bytes: [u8], extent: Extent) {
+  require plant_file.are_well_formed(earlier)
+  claim if amendment.apply(earlier, file) returns rules and judge(rules, bytes, extent) is :passed {
+    panel_file.decode(bytes) returns recipe
+      and every line in plant_file.lines_of(file) {
+        plant_file.is_ignored(line) or any rule in rules {
+          meaning.line_of(rule) == line and meaning.obeys(recipe, rule.condition)
+        }
+      }
+      and every rule in earlier {
+        meaning.obeys(recipe, rule.condition)
+          or amendment.is_replaced(rule, rules, plant_file.lines_of(file))
+      }
   }
 }
 
