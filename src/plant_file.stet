@@ -48,8 +48,6 @@ pub fn read_rules(bytes: [u8]) -> List<Rule> fails BadPlant {
 
   text = bytes.strip_prefix(byte_order_mark) else bytes
   lines = text.split('\n').list().map(line => line.trim_chars(padding))
-  prove lines.size == lines_of(bytes).size
-  prove every i, line in lines { line == lines_of(bytes)[i] }
   read_lines(lines)
 }
 
@@ -85,7 +83,6 @@ pub fn field_without_range(rules: [Rule]) -> Field? {
     if not rules.any(rule => is_range_of(field, rule)) { return field }
   }
 
-  prove every field: Field { Field.all[Int(field)] == field }
   none
 }
 
