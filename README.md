@@ -15,12 +15,13 @@ Build it with `stet build -o tmp/recipe-check`, and name files or folders:
 
 `--all` makes the full pass, and prints every violation. `--rules` lists the rules. `--plant FILE`
 replaces the built-in ranges and interlocks with those in FILE, with or without either.
+`--amend FILE` changes just a few of the rules. The options may come in any order.
 
 | Exit code | Meaning |
 |-|-|
 | 0 | Every recipe passed |
 | 1 | A recipe broke a rule |
-| 2 | A file was damaged or couldn't be read, or the plant's file or the command line was wrong |
+| 2 | A file was damaged or couldn't be read, or the plant's file, the amendment or the command line was wrong |
 | 3 | The report couldn't be written |
 | 141 | The report's reader went away, as with `head` |
 
@@ -75,6 +76,33 @@ The next value that a panel can store, 0.300293 %, is still refused. A low end i
 0.45 °F/min is stored as 0.449951 °F/min, so write 0.4499 °F/min. The same goes for the thresholds of
 interlocks and the ends of bands.
 
+## Amending a few rules
+
+A kiln or a product that needs a limit or two of its own can have an amendment, such as kiln2.txt:
+
+    # Kiln 2 runs cooler, and takes the quartz inversion slowly.
+    rule 10: soak temperature must be from 20 °C to 1200 °C
+    rule 30: heating between 550 °C and 600 °C limits ramp rate to 2 °C/min
+
+This replaces the built-in rule 10, adds a rule 30, and leaves the others as they are:
+
+    $ tmp/recipe-check --amend kiln2.txt samples/stoneware.rcp
+    samples/stoneware.rcp: rule 10, segment 2: soak temperature is 2232 °F (1222.22 °C), but soak temperature must be from 20 °C to 1200 °C
+
+With `--plant`, it amends the plant's rules. `--rules` lists the result.
+
+- It's written like a plant's file, with the same size limit and rising numbers, but needs only the
+  rules that differ. One with no rules changes nothing.
+- A rule whose number is in use **replaces that rule, whatever it was about.** Numbers match by value,
+  so 009 replaces 9. Any other rule is added, and they all apply in order of number.
+- The amended rules have to make a good plant's file. So every field still needs a range, and their
+  listing has to fit in 1,000,000 bytes.
+
+A bad amendment is refused as a bad plant's file is. The plant's file has to be good by itself, and is
+the one that's named if both are bad.
+
+    recipe-check: kiln2.txt: once it's applied, hold time has no range
+
 ## What's proved
 
 **Reading a file**
@@ -95,10 +123,17 @@ interlocks and the ends of bands.
   unit of its field, ranges and bands have their ends in order, and each interlock ties or forbids
   only what it may. That every good file is accepted is only tested.
 
+**Amending the rules**
+- If an amendment is accepted, each line that isn't ignored is one of the rules that apply, word for
+  word. So is each earlier rule, unless one of the lines has its number. There are no others.
+- The amended rules are in order of number, and no two have the same one. Rules 1 to 8 still come
+  first, and every field has a range. That every good amendment is accepted is only tested.
+- An export that passes obeys each line of the amendment, and each earlier rule that wasn't replaced.
+
 **Checking a recipe**
-- Under a plant's rules, an export passes, with or without `--all`, exactly when it obeys each one,
-  whatever the units. For this, src/meaning.stet states each kind of rule a second time, in Fahrenheit
-  and in seconds.
+- Under a plant's rules, or any amended rules, an export passes, with or without `--all`, exactly when
+  it obeys each one, whatever the units. For this, src/meaning.stet states each kind of rule a second
+  time, in Fahrenheit and in seconds.
 - Under the built-in rules, an export passes, with or without `--all`, exactly when every field is a
   number within its range and no interlock is broken. For this, src/safety.stet states the limits a
   second time, in Celsius and in Fahrenheit. That covers the rules as a whole. Which range or interlock
@@ -109,16 +144,17 @@ interlocks and the ends of bands.
 - A file's report describes the full pass's first violation, and with `--all`, each of them in order.
   So both reports begin with the same line.
 - If any field is blank, the report begins with a field that really is blank, and says that it's
-  missing, whatever else is wrong, and under any plant's rules. The full pass finds every blank field.
-  No rule is kept if a field that it reads is missing.
+  missing, whatever else is wrong, and under any plant's rules or amendment. The full pass finds
+  every blank field. No rule is kept if a field that it reads is missing.
 - A violation's line gives its rule's number and its segment or stage, and names each value that the
   rule reads, as it is in that segment or stage. Turning a value into digits and a unit's symbol is
   only tested, and so is naming the start temperature.
 
 **Running the command**
 - With `--plant`, every recipe is judged by the rules that were read from that file, and otherwise by
-  the built-in ones. If the file can't be read or is refused, nothing is checked, nothing goes to
-  standard output, and the check ends with 2.
+  the built-in ones. With `--amend`, it's by those rules as that file amends them. If either file
+  can't be read or is refused, nothing is checked, nothing goes to standard output, and the check ends
+  with 2. The amendment only gets the blame if the plant's file was accepted, or there is none.
 - Each file is judged on the bytes that were read, by the full pass exactly if `--all` is given.
 - Each path that's checked gets at least one result, and no verdict is dropped.
 - A file's verdict is printed before the disk is touched again, even in a run that never finishes.
@@ -137,7 +173,8 @@ rules don't depend on any check at run time. The checksum is the standard librar
 
 - That the built-in rules are in their published order, and that each range and interlock is blamed
   for its own faults.
-- That a good plant's file is accepted, and that a bad one's first fault is the one that's named.
+- That a good plant's file or amendment is accepted, and that a bad one's first fault is the one that's
+  named.
 - That what `--rules` prints, given back as a plant's file, gives the same reports.
 - The report's words: the fields' names, the units' symbols, the rules' texts, the six digits of a
   value, the reason that a file is refused, and the file's name in front of each line, from which
@@ -149,5 +186,6 @@ rules don't depend on any check at run time. The checksum is the standard librar
 - Reading the command line, and that the program exits with the check's code, or with 3 or 141 for a
   lost report.
 - The built program as a whole. Every line that it prints is compared with a separate model in exact
-  fractions, on 20,000 recipes, on the largest file that the format allows, and under 21 made-up plants'
-  files, one of them the largest allowed. The lines of the longest report are only counted.
+  fractions, on 20,000 recipes, on the largest file that the format allows, under 21 made-up plants'
+  files and with 61 made-up amendments, one of each the largest allowed. The lines of the longest report
+  are only counted.
