@@ -116,19 +116,23 @@ the one that's named if both are bad.
   converted.
 - No file's contents can crash the decoding, the conversions or the test of a rule.
 
-**Reading a plant's file**
-- If the file is accepted, each line that isn't ignored is one of the rules that apply, word for word,
-  and each limit has the value that its digits spell. The only other rules are 1 to 8, which come first.
-- In an accepted file the plant's numbers rise, up to 999, every field has a range, each limit is in a
-  unit of its field, ranges and bands have their ends in order, and each interlock ties or forbids
-  only what it may. That every good file is accepted is only tested.
-
-**Amending the rules**
+**Reading a plant's file or an amendment**
+- If a plant's file is accepted, each line that isn't ignored is one of the rules that apply, word for
+  word. The only other rules are 1 to 8.
 - If an amendment is accepted, each line that isn't ignored is one of the rules that apply, word for
   word. So is each earlier rule, unless one of the lines has its number. There are no others.
-- The amended rules are in order of number, and no two have the same one. Rules 1 to 8 still come
-  first, and every field has a range. That every good amendment is accepted is only tested.
-- An export that passes obeys each line of the amendment, and each earlier rule that wasn't replaced.
+- Either way, the rules apply in order of number, with 1 to 8 first. No two have the same number, none
+  is above 999, and every field has a range.
+- Each limit has the value that its digits spell, and is in a unit of its field. Ranges and bands have
+  their ends in order, and each interlock ties or forbids only what it may.
+- An export that passes obeys each of those rules.
+
+Three things here are only tested: that a name or a symbol, such as "binder" or "°F/min", is taken for
+the right field or unit; that every good file is accepted; and that one whose numbers don't rise is
+refused.
+
+What's ignored includes a comment up to its line feed. So a rule that's parted from a comment only by
+a carriage return isn't applied. `--rules` shows which rules are.
 
 **Checking a recipe**
 - Under a plant's rules, or any amended rules, an export passes, with or without `--all`, exactly when
@@ -136,7 +140,7 @@ the one that's named if both are bad.
   time, in Fahrenheit and in seconds.
 - Under the built-in rules, an export passes, with or without `--all`, exactly when every field is a
   number within its range and no interlock is broken. For this, src/safety.stet states the limits a
-  second time, in Celsius and in Fahrenheit. That covers the rules as a whole. Which range or interlock
+  second time, in Celsius and in Fahrenheit. That's about passing or failing. Which range or interlock
   gets the blame is only tested.
 - The full pass finds every broken rule at every segment or stage, in order, and nothing else.
   Stopping early finds exactly its first violation, and finds none only if the full pass finds none.
@@ -145,7 +149,7 @@ the one that's named if both are bad.
   So both reports begin with the same line.
 - If any field is blank, the report begins with a field that really is blank, and says that it's
   missing, whatever else is wrong, and under any plant's rules or amendment. The full pass finds
-  every blank field. No rule is kept if a field that it reads is missing.
+  every blank field. A rule that reads a missing field always counts as broken.
 - A violation's line gives its rule's number and its segment or stage, and names each value that the
   rule reads, as it is in that segment or stage. Turning a value into digits and a unit's symbol is
   only tested, and so is naming the start temperature.
@@ -155,30 +159,31 @@ the one that's named if both are bad.
   the built-in ones. With `--amend`, it's by those rules as that file amends them. If either file
   can't be read or is refused, nothing is checked, nothing goes to standard output, and the check ends
   with 2. The amendment only gets the blame if the plant's file was accepted, or there is none.
-- Each file is judged on the bytes that were read, by the full pass exactly if `--all` is given.
+- Each file is judged on the bytes that were read: by the full pass with `--all`, and otherwise by
+  stopping early.
 - Each path that's checked gets at least one result, and no verdict is dropped.
 - A file's verdict is printed before the disk is touched again, even in a run that never finishes.
   Putting it into lines, under the file's name, is only tested.
 - The check ends with 0 if every result is "ok", with 2 if any is "unreadable", and otherwise with 1.
   If any file or folder fails to be read, it ends with 2.
 - If every read works and no folder is empty, only a damaged file is called unreadable.
-- These cover the files that it comes to. Finding them all is only tested.
+- All of this is about the files that the command reaches. That it reaches every one is only tested.
 
-The other claims about results cover the runs that finish, and not one that runs out of memory. Only
-one file's violations are held at a time, and each is put into words as it's printed. For `--all` on
-the largest export, breaking 984 of a plant's rules at every segment, that took 1 GB and 37 s. The
-rules don't depend on any check at run time. The checksum is the standard library's CRC-32.
+Unless it says otherwise, each point is about a run that finishes, and not one that runs out of
+memory. Only one file's violations are held at a time. With `--all`, the largest export, breaking 984
+of a plant's rules at every segment, took 1 GB and about a minute. The checksum is the standard
+library's CRC-32.
 
 ## What's only tested
 
 - That the built-in rules are in their published order, and that each range and interlock is blamed
   for its own faults.
-- That a good plant's file or amendment is accepted, and that a bad one's first fault is the one that's
-  named.
+- Which field or unit each name or symbol stands for, both in a file of rules and in a report.
+- That a good plant's file or amendment is accepted, that its numbers have to rise, and that a bad
+  one's first fault is the one that's named.
 - That what `--rules` prints, given back as a plant's file, gives the same reports.
-- The report's words: the fields' names, the units' symbols, the rules' texts, the six digits of a
-  value, the reason that a file is refused, and the file's name in front of each line, from which
-  any name can be read back.
+- The report's words: the rules' texts, the six digits of a value, the reason that a file is refused,
+  and the file's name in front of each line, from which any name can be read back.
 - That every path on the command line, and every file below a folder, is reached and printed in
   order. A file that can't be read is reported and hides no other, which is tried with a failure of
   each disk call in turn.
