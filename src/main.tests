@@ -418,14 +418,53 @@ test "--rules lists the amended rules, each as its own file wrote it" with scena
   })
 }
 
-test "a rule can be replaced by one of another kind" with scenarios {
+test "an amendment can't knock out a rule that the plant adds under its number" with scenarios {
+  cooling = "rule 30: cooling between 500 °C and 1300 °C limits ramp rate to 3 °C/min"
+  kiln = "# Kiln 2\nrule 10: soak temperature must be from 20 °C to 1200 °C\n"
+    + "rule 30: heating between 550 °C and 600 °C limits ramp rate to 2 °C/min\n"
+  with_amendment(kiln, () => {
+    write_file("plant.txt", "{ranges}{cooling}\n")
+    write_file("crash", export(firing([(2.0, 1100.0, 10.0), (12.0, 550.0, 100.0)])))
+    expect run_command("--plant plant.txt --amend amend.txt crash")
+      == refusal("line 3: this isn't like the rule that it would replace, {cooling}")
+  })
+}
+
+fn refusal(reason: Str) -> CommandResult {
+  CommandResult { exit_code: 2, stderr: "recipe-check: amend.txt: {reason}\n" }
+}
+
+test "a built-in rule can't be replaced by one of another kind or field" with scenarios {
+  (line, lost) = each(
+    (
+      "rule 17: heating between 1100 °C and 1300 °C limits ramp rate to 5 °C/min",
+      "rule 17: soak temperature above 1100 °C limits ramp rate to 5 °C/min",
+    ),
+    (
+      "rule 019: mixer speed above 600 rpm forbids binder",
+      "rule 19: mixer speed above 600 rpm forbids fiber",
+    ),
+  )
+
+  with_amendment("{line}\n", () => {
+    expect run_command("--amend amend.txt {each("good", "--rules")}")
+      == refusal("line 1: this isn't like the rule that it would replace, {lost}")
+  })
+}
+
+test "a rule can be relaxed, and another added in its place" with scenarios {
   words = "heating between 1100 °C and 1300 °C limits ramp rate to 5 °C/min"
-  with_amendment("rule 17: {words}\n", () => {
+  glazes = "# Crystal glazes\r\n"
+    + "rule 17: soak temperature above 2012 °F limits ramp rate to 15 °C/min\r\n"
+    + "rule 19: mixer speed above 600 rpm limits fiber to 1 %\r\nrule 30: {words}\r\n"
+  with_amendment(glazes, () => {
     write_file("crystal", export(firing([(2.0, 1300.0, 10.0), (10.0, 1112.0, 96.0)])))
     write_file("climb", export(firing([(2.0, 900.0, 10.0), (10.0, 1112.0, 34.0)])))
-    stdout = "crystal: ok\nclimb: rule 17, segment 2: start temperature is 900 °C, "
-      + "soak temperature is 1112 °C and ramp rate is 10 °C/min, but {words}\n"
-    expect run_command("--amend amend.txt crystal climb") == CommandResult { exit_code: 1, stdout }
+    write_file("fiber", export(changed(stoneware(), :speed, 0, set(700.0, :rpm))))
+    stdout = "crystal: ok\nclimb: rule 30, segment 2: start temperature is 900 °C, "
+      + "soak temperature is 1112 °C and ramp rate is 10 °C/min, but {words}\nfiber: ok\n"
+    expect run_command("--amend amend.txt crystal climb fiber")
+      == CommandResult { exit_code: 1, stdout }
   })
 }
 
