@@ -44,6 +44,17 @@ pub fn apply(earlier: [Rule], bytes: [u8]) -> List<Rule> fails BadPlant | BadAme
     }
   }
 
+  // Even then, a like rule takes its place, and still watches the same fields.
+  claim if succeeds {
+    every rule in earlier {
+      any other in result {
+        other.number.value == rule.number.value
+          and other.is_like(rule)
+          and every field: Field { other.reads(field) == rule.reads(field) }
+      }
+    }
+  }
+
   // No rule is made up.
   claim if succeeds {
     every rule in result {

@@ -1,6 +1,7 @@
 import ./published
+import ./rule { can_tie }
 import ./rule_text { BadRule }
-import ./samples { ranges }
+import ./samples { ranges, units_of }
 import ./wording
 
 const required = wording.list_rules(published.required)
@@ -42,6 +43,43 @@ test "the first bad line is named, as in a plant's file" {
     .starts_with("line 3: the numbers must rise")
   expect problem("rule 11: {slow}\nrule 1000: {slow}") == "line 2: {BadRule.bad_number.message}"
   expect problem(['\n', '#', 0xb0]) == "line 2: this isn't UTF-8"
+}
+
+// A rule of every kind for every field, or pair of fields, each after what it's about.
+fn every_kind(low: Int, unit_index: Int) -> List<(Text, Text)> {
+  var kinds = List<(Text, Text)>()
+  limits =
+    Field.all.map(field => "{low} {units_of(field)[unit_index % units_of(field).size].symbol}")
+  for i, a in Field.all {
+    kinds.push((a.label, "{a.label} must be from {limits[i]} to {limits[i]}"))
+    for j, b in Field.all {
+      if not can_tie(a, b) { continue }
+      (pair, cause) = ("{a.label}, {b.label}", "{a.label} above {limits[i]}")
+      kinds.push((pair, "{cause} limits {b.label} to {limits[j]}"))
+      if b.part is :batch { kinds.push((pair, "{cause} forbids {b.label}")) }
+    }
+  }
+
+  for way in ["heating", "cooling"] {
+    kinds.push((way, "{way} between {limits[1]} and {low}0 °C limits ramp rate to {limits[0]}"))
+  }
+
+  kinds
+}
+
+test "a rule of any kind is replaced by each like one, and by no other" {
+  changes = every_kind(70, 1)
+  for (subject, words) in every_kind(2, 0) {
+    earlier = apply(published.rules, "rule 30: {words}")
+    for (other_subject, other_words) in changes {
+      line = "rule 030: {other_words}"
+      if subject == other_subject {
+        expect wording.list_rules(apply(earlier, line)) == "{built_in}{line}\n"
+      } else {
+        expect apply(earlier, line) fails _
+      }
+    }
+  }
 }
 
 test "a field's last range can be moved, but not taken away" {

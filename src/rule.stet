@@ -52,6 +52,16 @@ pub fn Rule.part(self) -> Part {
   }
 }
 
+// Whether the two are about the same thing, whatever their limits, bands and units.
+pub fn Rule.is_like(self, other: Rule) -> Bool {
+  match (@condition, other.condition) {
+    (:required(a), :required(b)) | (:range(a, _, _), :range(b, _, _)) => a == b
+    (:interlock(a), :interlock(b)) => a.trigger == b.trigger and a.limited == b.limited
+    (:band(a), :band(b)) => a.direction == b.direction
+    else => false
+  }
+}
+
 // A rule is never kept on the strength of a value that's missing, or that isn't a number.
 pub fn Rule.is_kept(self, recipe: Recipe, step: Size) -> Bool {
   require step < recipe.steps(@part())
