@@ -1,13 +1,7 @@
 # Notes
 
 ## Open questions
-1. **May an amendment take away a field's last range?** By the ticket's words it could, by giving that
-   range's number to another rule. But what `--rules` then prints couldn't be given back as a plant's
-   file, so such an amendment is refused, to keep rule 8 below. Standard error names the field and no
-   line, since any line could have given it a new range.
-2. **May an amendment be refused because the amended rules' listing would be too large?** Two files
-   that each fit can list as more than 1,000,000 bytes together. That's refused too, for the same
-   reason. It takes some 900,000 leading zeros.
+None.
 
 ## What must always hold
 1. Under any plant's rules, amended or not, the violation that I'm shown is the first one that a full
@@ -20,6 +14,7 @@
 6. A file that's damaged or can't be read never counts as passed, and doesn't hide the others.
 7. A plant's file or an amendment that isn't wholly understood checks nothing.
 8. What `--rules` prints, given back as a plant's file, gives the same reports.
+9. An amendment never removes a rule unless it puts a like one in its place.
 
 ## Other rules
 - The working units are °C, minutes, °C/min, rpm and percent of the batch.
@@ -52,7 +47,7 @@
 - Giving `--plant` or `--amend` twice is refused, with exit code 2, so that neither file is passed over.
 - A plant's file is refused if its listing, with rules 1 to 8, would be over 1,000,000 bytes.
 - An amendment can't replace rules 1 to 8. Like a plant's file, it may only repeat them exactly.
-- An amendment's rule may be looser than the one that it replaces, or of another kind or field.
+- An amendment that has an unlike rule, and would list as too large, is refused for the unlike rule.
 - In a plant's file, a limit needs a digit on each side of its point, so `.5` and `5.` are refused. Its
   maximum of 65504 is in the unit that it's written in.
 - A limit or a plant's rule number may have leading zeros, and is printed with them.

@@ -93,15 +93,26 @@ With `--plant`, it amends the plant's rules. `--rules` lists the result.
 
 - It's written like a plant's file, with the same size limit and rising numbers, but needs only the
   rules that differ. One with no rules changes nothing.
-- A rule whose number is in use **replaces that rule, whatever it was about.** Numbers match by value,
+- A rule whose number is in use **replaces that rule, and has to be like it.** Numbers match by value,
   so 009 replaces 9. Any other rule is added, and they all apply in order of number.
-- The amended rules have to make a good plant's file. So every field still needs a range, and their
-  listing has to fit in 1,000,000 bytes.
+- Two rules are alike if they're ranges for the same field, interlocks with the same two fields in the
+  same order ("forbids" and "limits" are alike), both heating, or both cooling. Their limits, bands and
+  units may differ. So no amendment can take a field's last range.
+- **A like rule is replaced silently, even by a looser one.** If the plant later adds a heating rule 30
+  of its own, kiln2.txt replaces it, whatever its band. Look at `--rules` when either file changes.
+- The amended rules' listing has to fit in 1,000,000 bytes, as a plant's file does.
+
+To put a different kind of rule in another's place, relax the old one with a like rule that allows all
+that you need, and add the new one under a free number. Here 15 °C/min is the top of the ramp's range:
+
+    rule 17: soak temperature above 1100 °C limits ramp rate to 15 °C/min
+    rule 30: heating between 1100 °C and 1300 °C limits ramp rate to 5 °C/min
 
 A bad amendment is refused as a bad plant's file is. The plant's file has to be good by itself, and is
-the one that's named if both are bad.
+the one that's named if both are bad. Standard error gives the first badly written line, or else the
+first that isn't like the rule that it would replace:
 
-    recipe-check: kiln2.txt: once it's applied, hold time has no range
+    recipe-check: mixer.txt: line 1: this isn't like the rule that it would replace, rule 19: mixer speed above 600 rpm forbids fiber
 
 ## What's proved
 
@@ -121,6 +132,8 @@ the one that's named if both are bad.
   word. The only other rules are 1 to 8.
 - If an amendment is accepted, each line that isn't ignored is one of the rules that apply, word for
   word. So is each earlier rule, unless one of the lines has its number. There are no others.
+- A line that replaces a rule is like it, and reads the same fields. Which of the rules that read the
+  same fields count as alike is only tested, for every pair of kinds.
 - Either way, the rules apply in order of number, with 1 to 8 first. No two have the same number, none
   is above 999, and every field has a range.
 - Each limit has the value that its digits spell, and is in a unit of its field. Ranges and bands have

@@ -5,16 +5,18 @@ import ./meaning
 import ./plant_file { BadPlant, are_well_formed, is_ignored, lines_of }
 import ./recipe { Field }
 import ./rule { Rule }
+import ./wording
 
 must only panic explicitly
 
-// These are faults of the amended rules as a whole, so they have no line.
-pub type BadAmendment = no_range(Field) | listing_too_large
+// `lost` is the words of the rule that the line would replace.
+pub type BadAmendment = unlike(line_number: Int, lost: Text) | listing_too_large
 
 BadAmendment is Shown {
   fn text(self) -> Text {
     match self {
-      :no_range(field) => "once it's applied, {field.label} has no range"
+      :unlike(line_number, lost) =>
+        "line {line_number}: this isn't like the rule that it would replace, {lost}"
       :listing_too_large =>
         "once it's applied, the rules would have more than {plant_file.max_size} bytes"
     }
@@ -23,7 +25,7 @@ BadAmendment is Shown {
 
 // Returns the amendment's rules, and the earlier ones that it doesn't replace, in order of number.
 pub fn apply(earlier: [Rule], bytes: [u8]) -> List<Rule> fails BadPlant | BadAmendment {
-  proved require are_well_formed(earlier)
+  proved require are_well_formed(earlier), plant_file.has_every_range(earlier)
   claim if succeeds {
     are_well_formed(result) and blanks.begins_with_required(result)
   }
@@ -62,12 +64,24 @@ pub fn apply(earlier: [Rule], bytes: [u8]) -> List<Rule> fails BadPlant | BadAme
     }
   }
 
-  rules = merge(earlier, plant_file.read_rules(bytes))
+  lines = plant_file.split_lines(bytes)
+  changes = plant_file.read_rules(lines)
+  for change in changes {
+    if earlier.first_where(rule => clashes(change, rule)) is some(lost) {
+      index = lines.find(wording.describe_rule(change)) else panic("a rule is printed as its line")
+      fail BadAmendment.unlike(index + 1, wording.describe_rule(lost))
+    }
+  }
+
+  rules = merge(earlier, changes)
 
   // What `--rules` prints has to be a good plant's file.
-  if plant_file.field_without_range(rules) is some(field) { fail BadAmendment.no_range(field) }
   if not plant_file.listing_fits(rules) { fail BadAmendment.listing_too_large }
   rules
+}
+
+fn clashes(change: Rule, rule: Rule) -> Bool {
+  change.number.value == rule.number.value and not change.is_like(rule)
 }
 
 fn merge(earlier: [Rule], changes: [Rule]) -> List<Rule> {

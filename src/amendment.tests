@@ -10,8 +10,10 @@ const slow = "binder above 3 % limits ramp rate to 2 °C/min"
 
 fn amended(amendment: [u8]) -> Text { wording.list_rules(apply(published.rules, amendment)) }
 
-fn problem(amendment: [u8]) -> Text {
-  _ = apply(published.rules, amendment) catch e { return "{e}" }
+fn problem(amendment: [u8]) -> Text { problem_with(published.rules, amendment) }
+
+fn problem_with(earlier: [Rule], amendment: [u8]) -> Text {
+  _ = apply(earlier, amendment) catch e { return "{e}" }
   "none"
 }
 
@@ -76,21 +78,24 @@ test "a rule of any kind is replaced by each like one, and by no other" {
       if subject == other_subject {
         expect wording.list_rules(apply(earlier, line)) == "{built_in}{line}\n"
       } else {
-        expect apply(earlier, line) fails _
+        expect problem_with(earlier, line) == "{BadAmendment.unlike(1, "rule 30: {words}")}"
       }
     }
   }
 }
 
-test "a field's last range can be moved, but not taken away" {
-  field = each(Field.all)
-  number = 9 + Int(field)
-  replaced = "rule {number}: {slow}\n"
-  expect problem(replaced) == "once it's applied, {field.label} has no range"
-
+test "a field's last range can't be taken away, even if it's given again under another number" {
+  number = 9 + Int(each(Field.all))
   range = built_in.lines()[number - 1]
-  moved = range.replace("rule {number}:", "rule 50:") + "\n"
-  expect amended(replaced + moved) == built_in.replace("{range}\n", replaced) + moved
+  moved = range.replace("rule {number}:", "rule 50:")
+  expect problem("rule {number}: {slow}\n{each("", moved)}") == "{BadAmendment.unlike(1, range)}"
+}
+
+test "the first unlike line is named, unless a line is badly written" {
+  lines = "\u{feff}# rule 17: {slow}\r\nrule 3: hold time must be set\n\n"
+    + "rule 14: binder must be from 0 % to 9 %\n\t rule 017: {slow} \r\nrule 18: {slow}\n"
+  expect apply(published.rules, lines) fails BadAmendment.unlike(5, _)
+  expect problem(lines + "what") == "line 7: {BadRule.unknown_form.message}"
 }
 
 test "an amendment is refused if the amended listing couldn't be given back" {

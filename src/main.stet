@@ -18,7 +18,7 @@ data Options {
   all: Bool,              // report every violation, and not just the first
   rules: Bool,            // list the rules in their published order
   plant: cli.File?,       // use this file's rules in place of the built-in ranges and interlocks
-  amend: cli.File?,       // add this file's rules, each in place of any that has its number
+  amend: cli.File?,       // add this file's rules, each in place of a like one that has its number
 } where rules == paths.is_empty(), "give either a PATH to check or --rules"
 
 Options is cli.Cli {

@@ -488,7 +488,8 @@ test "a bad amendment checks nothing, and is named with its fault" with scenario
     ),
     (
       "rule 30: binder above 3 % limits ramp rate to 2 °C/min\n",
-      "once it's applied, hold time has no range",
+      "line 1: this isn't like the rule that it would replace, "
+        + "rule 30: hold time must be from 0 min to 720 min",
     ),
   )
 

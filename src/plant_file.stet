@@ -36,22 +36,22 @@ pub fn parse(bytes: [u8]) -> List<Rule> fails BadPlant {
 
   claim if succeeds { has_every_range(result) }
 
-  rules = read_rules(bytes)
+  rules = read_rules(split_lines(bytes))
   if field_without_range(rules) is some(field) { fail :no_range(field) }
   if not listing_fits(rules) { fail :listing_too_large }
   rules
 }
 
-// Like `parse`, but only tests the lines, and not the rules as a whole.
-pub fn read_rules(bytes: [u8]) -> List<Rule> fails BadPlant {
-  claim if succeeds { are_rules_of(result, lines_of(bytes)) }
+// Returns every line, without its padding.
+pub fn split_lines(bytes: [u8]) -> List<[u8]> {
+  claim result == lines_of(bytes)
 
   text = bytes.strip_prefix(byte_order_mark) else bytes
-  lines = text.split('\n').list().map(line => line.trim_chars(padding))
-  read_lines(lines)
+  text.split('\n').list().map(line => line.trim_chars(padding))
 }
 
-fn read_lines(lines: [[u8]]) -> List<Rule> fails BadPlant {
+// Like `parse`, but only tests the lines, and not the rules as a whole.
+pub fn read_rules(lines: [[u8]]) -> List<Rule> fails BadPlant {
   claim if succeeds { are_rules_of(result, lines) }
 
   var rules = copy published.required, previous = 0
@@ -76,7 +76,7 @@ fn read_lines(lines: [[u8]]) -> List<Rule> fails BadPlant {
   rules
 }
 
-pub fn field_without_range(rules: [Rule]) -> Field? {
+fn field_without_range(rules: [Rule]) -> Field? {
   claim if result is none { has_every_range(rules) }
 
   for field in Field.all {

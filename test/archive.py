@@ -207,6 +207,11 @@ def any_ends(field):
     return sorted([any_limit(field), any_limit(field)], key=lambda end: end.value)
 
 
+def any_interlock(a, b):
+    is_forbidden = FIELDS[b][0] == "batch" and random.random() < 0.3
+    return interlock_rule(a, any_limit(a), b, None if is_forbidden else any_limit(b))
+
+
 def any_rule():
     while True:
         a, b = random.sample(list(FIELDS), 2)
@@ -217,8 +222,7 @@ def any_rule():
         if luck < 0.5 and low.value < high.value:
             return band_rule(random.choice(["heating", "cooling"]), low, high, any_limit("ramp rate"))
         if {FIELDS[a][0], FIELDS[b][0]} != {"segment", "stage"}:
-            is_forbidden = FIELDS[b][0] == "batch" and random.random() < 0.3
-            return interlock_rule(a, any_limit(a), b, None if is_forbidden else any_limit(b))
+            return any_interlock(a, b)
 
 
 def any_plant(count):
@@ -230,11 +234,31 @@ def any_plant(count):
     return list(zip(sorted(random.sample(range(9, 1000), count)), rules))
 
 
+def subject(rule):
+    """Like rules read the same fields in the same order, and heating isn't like cooling."""
+    return rule.fields, rule.words.startswith("heating")
+
+
+def any_like(rule):
+    if len(rule.fields) == 1:
+        return range_rule(*rule.fields, *any_ends(*rule.fields))
+    if len(rule.fields) == 2:
+        return any_interlock(*rule.fields)
+    while True:
+        low, high = any_ends("soak temperature")
+        if low.value < high.value:
+            return band_rule(rule.words.split()[0], low, high, any_limit("ramp rate"))
+
+
 def any_amendment(earlier, count):
-    """Returns up to that many rules. Many take an earlier rule's number, and some have zeros."""
-    used = [int(number) for number, _ in earlier]
-    numbers = {random.choice([random.choice(used), random.randrange(9, 1000)]) for _ in range(count)}
-    return [("0" * random.randrange(3) + str(number), any_rule()) for number in sorted(numbers)]
+    """Returns up to that many rules. Many take an earlier rule's number, mostly with a like rule,
+    and some have zeros."""
+    used = dict(earlier)
+    numbers = {random.choice([random.choice(list(used)), random.randrange(9, 1000)])
+               for _ in range(count)}
+    return [("0" * random.randrange(3) + str(number),
+             any_like(used[number]) if number in used and random.random() < 0.8 else any_rule())
+            for number in sorted(numbers)]
 
 
 def amended(earlier, amendment):
@@ -242,9 +266,13 @@ def amended(earlier, amendment):
     return [by_value[value] for value in sorted(by_value)]
 
 
-def without_range(rules):
-    return [field for field in FIELDS
-            if not any(rule.words.startswith(f"{field} must be from ") for _, rule in rules)]
+def fault(earlier, amendment):
+    """Returns why the amendment should be refused, if it should."""
+    for line, (number, rule) in enumerate(amendment, 1):
+        lost = dict(earlier).get(int(number))
+        if lost and subject(lost) != subject(rule):
+            return (f"line {line}: this isn't like the rule that it would replace, "
+                    f"rule {int(number)}: {lost.words}")
 
 
 def listing(rules):
@@ -336,10 +364,10 @@ for turn in range(60):
     rules = REQUIRED + amended(earlier, amendment)
     recipes = archive[100 * turn:100 * turn + 100]
     paths = [path for path, _ in recipes]
-    bare = without_range(rules)
-    outcomes.add((has_plant, bool(bare)))
-    if bare:
-        expect_refusal(options + paths, f"amend.txt: once it's applied, {bare[0]} has no range")
+    reason = fault(earlier, amendment)
+    outcomes.add((has_plant, bool(reason)))
+    if reason:
+        expect_refusal(options + paths, f"amend.txt: {reason}")
         continue
 
     expect([*options, "--rules"], 0, listing(rules))
@@ -352,7 +380,7 @@ assert len(outcomes) == 4, outcomes
 
 # The largest amendment replaces every rule of the largest plant's file.
 save_lines("plant.txt", ["#" * (room - 1), *listing(own)])
-amendment = any_plant(991)
+amendment = [(number, any_like(rule)) for number, rule in own]
 room = 1_000_000 - sum(len(line.encode()) + 1 for line in listing(amendment))
 save_lines("amend.txt", ["#" * (room - 1), *listing(amendment)])
 assert os.path.getsize("amend.txt") == 1_000_000
