@@ -528,3 +528,21 @@ test "an amendment that's absent or given twice checks nothing" with scenarios {
       == CommandResult { exit_code: 2, stderr }
   })
 }
+
+const cooler = "rule 10: soak temperature must be from 20 °C to 1200 °C"
+const stray_break = "lines must end with a line feed, but this one holds another kind of line break"
+
+test "a rule that's parted from a comment by a carriage return isn't lost" with scenarios {
+  with_amendment("# Kiln 2\r{cooler}\r", () => {
+    expect run_command("--amend amend.txt good") == refusal("line 1: {stray_break}")
+  })
+}
+
+test "a plant's rule that's parted from a comment by U+2028 isn't lost" with scenarios {
+  interlock = "rule 17: soak temperature above 1100 °C limits ramp rate to 5 °C/min"
+  with_plant("{ranges}# Interlocks\u{2028}{interlock}\n", () => {
+    write_file("rushed", export(firing([(2.0, 900.0, 10.0), (10.0, 1112.0, 34.0)])))
+    expect run_command("--plant plant.txt rushed")
+      == CommandResult { exit_code: 2, stderr: "recipe-check: plant.txt: line 9: {stray_break}\n" }
+  })
+}
