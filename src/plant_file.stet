@@ -126,4 +126,18 @@ pub spec fn lines_of(bytes: [u8]) -> [[u8]] {
   text.parts('\n').map(line => line.trim_chars(padding))
 }
 
-pub spec fn is_ignored(line: [u8]) -> Bool { line.size == 0 or line[0] == '#' }
+// A comment can't run on past anything that an editor might show as the end of its line.
+pub spec fn is_ignored(line: [u8]) -> Bool {
+  line.size == 0 or (line[0] == '#' and is_one_line(line))
+}
+
+spec fn is_one_line(line: [u8]) -> Bool {
+  opaque
+
+  not (line.contains("\r")
+    or line.contains("\u{b}")
+    or line.contains("\u{c}")
+    or line.contains("\u{85}")
+    or line.contains("\u{2028}")
+    or line.contains("\u{2029}"))
+}

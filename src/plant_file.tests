@@ -36,6 +36,32 @@ test "nothing else is ignored" {
   expect problem(ranges.replace_first("\n", each("\r", " # a\n"))).starts_with("line 1: ")
 }
 
+const other_breaks: List<Char> = ['\r', '\u{b}', '\u{c}', '\u{85}', '\u{2028}', '\u{2029}']
+
+test "any other line break makes a line bad, wherever it is, unless it's padding" {
+  mark = each(other_breaks)
+  line = each("", "#", "# a b", "rule 17: binder above 3 % forbids fiber", "what")
+  for at in 0..=line.size {
+    file = "{ranges}\r\n{line[..at]}{mark}{line[at..]}\r\n# z"
+    if mark == '\r' and (at == 0 or at == line.size) {
+      expect problem(file) == problem("{ranges}\n{line}")
+    } else {
+      expect problem(file).starts_with("line 10: lines must end with a line feed")
+    }
+  }
+}
+
+test "a comment can hold every other character" {
+  var comment = "#"
+  for code in 0..0x11_0000 {
+    if Char.of(u32(code)) is some(c) and c != '\n' and not other_breaks.has(c) {
+      comment.push_char(c)
+    }
+  }
+
+  expect parse("{comment}\n{ranges}") == parse(ranges)
+}
+
 test "the first bad line is named, counting every line" {
   latin_1: List<u8> = ['#', 0xb0, 'C', '\n']
   expect problem(concat(["# a\n\n", latin_1, "what\n", ranges])) == "line 3: this isn't UTF-8"
