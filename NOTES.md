@@ -15,6 +15,8 @@ None.
 7. A plant's file or an amendment that isn't wholly understood checks nothing.
 8. What `--rules` prints, given back as a plant's file, gives the same reports.
 9. An amendment never removes a rule unless it puts a like one in its place.
+10. Text that follows a line feed, a carriage return, a vertical tab, a form feed, U+0085, U+2028 or
+    U+2029 is never taken as part of the comment before it.
 
 ## Other rules
 - The working units are °C, minutes, °C/min, rpm and percent of the batch.
@@ -51,5 +53,6 @@ None.
 - In a plant's file, a limit needs a digit on each side of its point, so `.5` and `5.` are refused. Its
   maximum of 65504 is in the unit that it's written in.
 - A limit or a plant's rule number may have leading zeros, and is printed with them.
-- Only a line feed ends a line of a plant's file. A comment takes a whole line, and has to be UTF-8 too.
+- A comment takes a whole line, and has to be UTF-8 too. A line that isn't UTF-8 is told so, even if it
+  also holds another kind of line break.
 - If a field has several ranges, each of them applies.

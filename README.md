@@ -33,8 +33,9 @@ test/archive.py to match. If that renumbers the rules, src/proofs/safety.stet ma
 
 To begin with the built-in rules, save what `--rules` prints and edit it. The file is UTF-8, of at
 most 1,000,000 bytes. A leading byte-order mark, any spaces, tabs and carriage returns around a line,
-empty lines, and lines that start with # are ignored. Every other line is one rule, with single
-spaces, in one of these forms:
+empty lines, and lines that start with # are ignored. Lines end with a line feed, so one is bad, even
+if it's a comment, if it holds any other carriage return, a vertical tab, a form feed, U+0085, U+2028
+or U+2029. Every line that isn't ignored is one rule, with single spaces, in one of these forms:
 
     rule 9: ramp rate must be from 0.1 °C/min to 27 °F/min
     rule 20: binder above 3 % limits ramp rate to 2 °C/min
@@ -136,6 +137,8 @@ first that isn't like the rule that it would replace:
   same fields count as alike is only tested, for every pair of kinds.
 - Either way, the rules apply in order of number, with 1 to 8 first. No two have the same number, none
   is above 999, and every field has a range.
+- No line that's ignored holds one of those other line breaks, apart from carriage returns around it.
+  So the text after one is never taken for part of a comment.
 - Each limit has the value that its digits spell, and is in a unit of its field. Ranges and bands have
   their ends in order, and each interlock ties or forbids only what it may.
 - An export that passes obeys each of those rules.
@@ -143,9 +146,6 @@ first that isn't like the rule that it would replace:
 Three things here are only tested: that a name or a symbol, such as "binder" or "°F/min", is taken for
 the right field or unit; that every good file is accepted; and that one whose numbers don't rise is
 refused.
-
-What's ignored includes a comment up to its line feed. So a rule that's parted from a comment only by
-a carriage return isn't applied. `--rules` shows which rules are.
 
 **Checking a recipe**
 - Under a plant's rules, or any amended rules, an export passes, with or without `--all`, exactly when

@@ -16,6 +16,12 @@ const byte_order_mark = "\u{feff}"
 // `lines` and `trim` aren't used, since they'd drop other things than the format allows.
 const padding = ascii_set(" \t\r")
 
+// An editor may show any of these as the end of a line, so a comment could hide a rule behind one.
+const stray_breaks: List<Text> = ["\r", "\u{b}", "\u{c}", "\u{85}", "\u{2028}", "\u{2029}"]
+
+const stray_break_reason =
+  "lines must end with a line feed, but this one holds another kind of line break"
+
 pub type BadPlant = bad_line(number: Int, reason: Text) | no_range(Field) | listing_too_large
 
 BadPlant is Shown {
@@ -61,7 +67,9 @@ pub fn read_rules(lines: [[u8]]) -> List<Rule> fails BadPlant {
     invariant rules[rules.size - 1].number.value == max(previous, 8)
 
     line = bytes.utf8() else fail :bad_line(index + 1, "this isn't UTF-8")
-    if line.is_empty() or line.starts_with("#") { continue }
+    if line.is_empty() { continue }
+    if has_stray_break(line) { fail :bad_line(index + 1, stray_break_reason) }
+    if line.starts_with("#") { continue }
 
     rule = rule_text.read(line) catch e { fail :bad_line(index + 1, "{e}") }
     number = rule.number.value
@@ -74,6 +82,12 @@ pub fn read_rules(lines: [[u8]]) -> List<Rule> fails BadPlant {
   }
 
   rules
+}
+
+fn has_stray_break(line: Str) -> Bool {
+  claim result or is_one_line(line)
+
+  stray_breaks.any(mark => line.contains(mark))
 }
 
 fn field_without_range(rules: [Rule]) -> Field? {
