@@ -546,3 +546,10 @@ test "a plant's rule that's parted from a comment by U+2028 isn't lost" with sce
       == CommandResult { exit_code: 2, stderr: "recipe-check: plant.txt: line 9: {stray_break}\n" }
   })
 }
+
+test "an amendment of no bytes checks nothing" with scenarios {
+  with_amendment("", () => {
+    expect run_command("--amend amend.txt {each("good", "--rules")}")
+      == refusal("it's empty, with neither a rule nor a comment")
+  })
+}
