@@ -32,6 +32,11 @@ pub fn apply(earlier: [Rule], bytes: [u8]) -> List<Rule> fails BadPlant | BadAme
 
   claim if succeeds { plant_file.has_every_range(result) }
 
+  // A file with nothing written in it, as a failed copy leaves, never passes for an amendment.
+  claim if succeeds {
+    any line in lines_of(bytes) { line.size > 0 }
+  }
+
   // Each line that isn't ignored is one of the rules, word for word.
   claim if succeeds {
     every line in lines_of(bytes) {
