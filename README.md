@@ -93,7 +93,8 @@ This replaces the built-in rule 10, adds a rule 30, and leaves the others as the
 With `--plant`, it amends the plant's rules. `--rules` lists the result.
 
 - It's written like a plant's file, with the same size limit and rising numbers, but needs only the
-  rules that differ. One with no rules changes nothing.
+  rules that differ. One with only comments changes nothing. One with neither a rule nor a comment, as
+  a failed copy leaves, is refused as empty.
 - A rule whose number is in use **replaces that rule, and has to be like it.** Numbers match by value,
   so 009 replaces 9. Any other rule is added, and they all apply in order of number.
 - Two rules are alike if they're ranges for the same field, interlocks with the same two fields in the
@@ -133,6 +134,7 @@ first that isn't like the rule that it would replace:
   word. The only other rules are 1 to 8.
 - If an amendment is accepted, each line that isn't ignored is one of the rules that apply, word for
   word. So is each earlier rule, unless one of the lines has its number. There are no others.
+- An amendment with neither a rule nor a comment is refused.
 - A line that replaces a rule is like it, and reads the same fields. Which of the rules that read the
   same fields count as alike is only tested, for every pair of kinds.
 - Either way, the rules apply in order of number, with 1 to 8 first. No two have the same number, none

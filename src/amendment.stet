@@ -10,11 +10,12 @@ import ./wording
 must only panic explicitly
 
 // `lost` is the words of the rule that the line would replace.
-pub type BadAmendment = unlike(line_number: Int, lost: Text) | listing_too_large
+pub type BadAmendment = empty | unlike(line_number: Int, lost: Text) | listing_too_large
 
 BadAmendment is Shown {
   fn text(self) -> Text {
     match self {
+      :empty => "it's empty, with neither a rule nor a comment"
       :unlike(line_number, lost) =>
         "line {line_number}: this isn't like the rule that it would replace, {lost}"
       :listing_too_large =>
@@ -70,6 +71,8 @@ pub fn apply(earlier: [Rule], bytes: [u8]) -> List<Rule> fails BadPlant | BadAme
   }
 
   lines = plant_file.split_lines(bytes)
+  if lines.all(line => line.is_empty()) { fail BadAmendment.empty }
+
   changes = plant_file.read_rules(lines)
   for change in changes {
     if earlier.first_where(rule => clashes(change, rule)) is some(lost) {

@@ -18,7 +18,13 @@ fn problem_with(earlier: [Rule], amendment: [u8]) -> Text {
 }
 
 test "an amendment with no rules of its own changes nothing" {
-  expect amended(each("", "\u{feff}", "# Nothing yet\r\n\n", required, built_in)) == built_in
+  text = each("#", "\u{feff}\n\t#", "# Nothing yet\r\n\n", required, built_in)
+  expect amended(text) == built_in
+}
+
+test "an amendment with neither a rule nor a comment is refused as empty" {
+  text = "{each("", "\u{feff}")}{each("", "\n", "\r", " \t\r\n\n ")}"
+  expect apply(published.rules, text) fails BadAmendment.empty
 }
 
 test "a number in use replaces its rule, matched by value and shown as written" {

@@ -268,6 +268,8 @@ def amended(earlier, amendment):
 
 def fault(earlier, amendment):
     """Returns why the amendment should be refused, if it should."""
+    if not amendment:
+        return "it's empty, with neither a rule nor a comment"
     for line, (number, rule) in enumerate(amendment, 1):
         lost = dict(earlier).get(int(number))
         if lost and subject(lost) != subject(rule):
@@ -365,7 +367,7 @@ for turn in range(60):
     recipes = archive[100 * turn:100 * turn + 100]
     paths = [path for path, _ in recipes]
     reason = fault(earlier, amendment)
-    outcomes.add((has_plant, bool(reason)))
+    outcomes.add((has_plant, bool(amendment), bool(reason)))
     if reason:
         expect_refusal(options + paths, f"amend.txt: {reason}")
         continue
@@ -375,8 +377,8 @@ for turn in range(60):
     save_lines("listed.txt", listing(rules))
     compare(["--plant", "listed.txt", *paths], recipes, rules)
 
-# With and without a plant's file, some amendments were used and some were refused.
-assert len(outcomes) == 4, outcomes
+# With and without a plant's file, some amendments were used, some were empty and some were unlike.
+assert len(outcomes) == 6, outcomes
 
 # The largest amendment replaces every rule of the largest plant's file.
 save_lines("plant.txt", ["#" * (room - 1), *listing(own)])
