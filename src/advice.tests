@@ -1,6 +1,8 @@
 // Follows README.md's way to allow a typed value, from the report's words to a new limit.
+import half { F16 }
 import ./amendment
 import ./check { Violation }
+import ./limit { Limit, excess }
 import ./published
 import ./samples { changed, set, stoneware }
 import ./units { Setpoint }
@@ -31,4 +33,26 @@ test "a typed 12.2 % passes under the limit that's advised for it" {
   limit = advised_limit(reported(typed), :up)
   rules = amendment.apply(published.rules, "rule 16: pore former must be from 0 % to {limit} %")
   expect check.first_violation(rules, changed(stoneware(), :pore_former, 0, typed)) is none
+}
+
+const infinity_bits = 0x7c00
+
+// A limit is in the unit that the value is stored in, so one unit stands for all.
+fn percent(bits: Int) -> Setpoint { Setpoint { value: F16.from_bits(u16(bits)), unit: :percent } }
+
+fn is_past(stored: Setpoint, end: Limit, way: Way) -> Bool {
+  working = stored.to_working() else return true
+  if way is :up { excess(working, end) > 0 } else { excess(working, end) < 0 }
+}
+
+test "the advised limit allows any stored value, and above 0.125 refuses the next one" {
+  way = each(Way.all)
+  for bits in 0..infinity_bits {
+    stored = percent(bits)
+    end = Limit.read("{advised_limit(reported(stored), way)} %", :ratio)
+    expect not is_past(stored, end, way)
+    if stored.value.to_f32() > 0.125 {
+      expect is_past(percent(if way is :up { bits + 1 } else { bits - 1 }), end, way)
+    }
+  }
 }
