@@ -69,13 +69,25 @@ error gives the first bad line, or else the first field that has no range:
 
 **Stored values get no tolerance.** A panel stores the 16-bit float that's nearest to what was typed,
 and that's compared exactly. So **a typed 0.3 % is stored as 0.300049 %, and breaks a limit of 0.3 %.**
-To allow it, take the stored value from the report, and round it outward to four places:
+The report rounds a stored value to six digits, so its own number may not be enough of a limit. To
+allow the value, move **up for a high end, and down for a low end:**
 
-    rule 13: deflocculant must be from 0 % to 0.3001 %
+1. Take the stored value from the report, in the panel's unit, and not the one in brackets.
+2. Write it with six significant digits, adding zeros if it has fewer, and move the sixth by one.
+3. If it has more than four places, round it the same way to four. Write the limit in that unit.
 
-The next value that a panel can store, 0.300293 %, is still refused. A low end is rounded down: a typed
-0.45 °F/min is stored as 0.449951 °F/min, so write 0.4499 °F/min. The same goes for the thresholds of
-interlocks and the ends of bands.
+| Typed | Reported | End | Sixth digit moved | Limit |
+|-|-|-|-|-|
+| 0.3 % | 0.300049 % | high | 0.300050 | 0.3001 % |
+| 0.45 °F/min | 0.449951 °F/min | low | 0.449950 | 0.4499 °F/min |
+| 12.2 % | 12.2031 % | high | 12.2032 | 12.2032 % |
+| 12.3 % | 12.2969 % | low | 12.2968 | 12.2968 % |
+| 100.2 min | 100.188 min | low | 100.187 | 100.187 min |
+| 1100.3 °C | 1100 °C | low | 1099.99 | 1099.99 °C |
+
+A reported 0 or 65504 is exact, so use it as it is. For any value above 0.125, the next one that a panel
+can store is still refused. Move up for an interlock's threshold, and for the limit after "limits". To
+let a value touch a band without entering it, move the band's first temperature up, or its second down.
 
 ## Amending a few rules
 
@@ -202,6 +214,8 @@ library's CRC-32.
 - That every path on the command line, and every file below a folder, is reached and printed in
   order. A file that can't be read is reported and hides no other, which is tried with a failure of
   each disk call in turn.
+- That the way to allow a typed value works, which is tried on every value from 0 to 65504 that a panel
+  can store, at both ends.
 - That the checksum catches a flipped bit.
 - Reading the command line, and that the program exits with the check's code, or with 3 or 141 for a
   lost report.

@@ -553,3 +553,13 @@ test "an amendment of no bytes checks nothing" with scenarios {
       == refusal("it's empty, with neither a rule nor a comment")
   })
 }
+
+test "the limit that allows a typed 12.2 % still refuses the next value" with scenarios {
+  words = "pore former must be from 0 % to 12.2032 %"
+  with_amendment("rule 16: {words}\n", () => {
+    write_file("typed", export(changed(stoneware(), :pore_former, 0, set(12.2, :percent))))
+    write_file("next", export(changed(stoneware(), :pore_former, 0, set(12.21, :percent))))
+    stdout = "typed: ok\nnext: rule 16: pore former is 12.2109 %, but {words}\n"
+    expect run_command("--amend amend.txt typed next") == CommandResult { exit_code: 1, stdout }
+  })
+}
