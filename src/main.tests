@@ -563,3 +563,15 @@ test "the limit that allows a typed 12.2 % still refuses the next value" with sc
     expect run_command("--amend amend.txt typed next") == CommandResult { exit_code: 1, stdout }
   })
 }
+
+test "a limit with no space before its unit is told so" with scenarios {
+  (line, units) = each(
+    ("rule 10: soak temperature must be from 20 °C to 1200°C", "°C or °F"),
+    ("rule 15: fiber must be from 0 % to 1%", "%"),
+  )
+
+  with_amendment("{line}\n", () => {
+    expect run_command("--amend amend.txt good")
+      == refusal("line 1: expected a space and then {units} after the limit's number")
+  })
+}
