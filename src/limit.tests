@@ -53,6 +53,26 @@ test "a limit takes exactly the units of its quantity, and keeps its spelling" {
   }
 }
 
+test "a number that runs into its unit is blamed only if it's bad" (amount: Amount) {
+  unit = each(Unit.all)
+  (whole, fraction) = (amount / one, (amount % one).zero_pad(4))
+  for good in ["{whole}", "0{whole}.{fraction}", "{whole}.{fraction[..1]}"] {
+    expect Limit.read(good + unit.symbol, unit.quantity) fails BadLimit.wrong_unit(_)
+  }
+
+  for bad in ["", "-{whole}", "{whole}.", "{whole}.{fraction}0", "{max_whole + 1 + whole}"] {
+    expect Limit.read(bad + unit.symbol, unit.quantity) fails :bad_number
+  }
+}
+
+test "a number that runs into anything but a unit of its quantity is a bad number" {
+  (unit, quantity) = (each(Unit.all), each(Quantity.all))
+  expect Limit.read("5{unit.symbol}x", quantity) fails :bad_number
+  if unit.quantity != quantity {
+    expect Limit.read("5{unit.symbol}", quantity) fails :bad_number
+  }
+}
+
 expect Limit.read(each("5", "5 ", "5  °C", "5 C", "5 ºC", "5 °C "), :temperature) fails :wrong_unit(
   _
 )

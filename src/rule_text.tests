@@ -1,4 +1,5 @@
 import ./samples { band, limit_of, number_of, units_of }
+import ./units { Unit }
 
 const forms: List<Text> = [
   "rule 3: hold time must be set",
@@ -38,6 +39,22 @@ test "a rule with a word too few, or a word or a space too many, is refused" {
       if at < words.size {
         expect read((words[..at] + words[at + 1..]).join(" ")) fails _
       }
+    }
+  }
+}
+
+fn reason(line: Str) -> Text {
+  _ = read(line) catch e { return "{e}" }
+  "none"
+}
+
+test "each limit of each form is told which units it takes, if its space is missing" {
+  for line in forms {
+    words = line.split(' ').map(word => "{word}")
+    for at, word in words {
+      unit = Unit.all.first_where(unit => unit.symbol == word) else continue
+      joined = words[..at].join(" ") + words[at..].join(" ")
+      expect reason(joined) == "{BadLimit.wrong_unit(unit.quantity)}"
     }
   }
 }
