@@ -52,6 +52,8 @@ None.
 - An amendment that has an unlike rule, and would list as too large, is refused for the unlike rule.
 - In a plant's file, a limit needs a digit on each side of its point, so `.5` and `5.` are refused. Its
   maximum of 65504 is in the unit that it's written in.
+- A good number that runs straight into a unit of its field, as in `1200°C`, is told that it needs a
+  space and then a unit. One that runs into anything else is told that it's a bad number.
 - A limit or a plant's rule number may have leading zeros, and is printed with them.
 - A comment takes a whole line, and has to be UTF-8 too. A line that isn't UTF-8 is told so, even if it
   also holds another kind of line break.

@@ -37,12 +37,22 @@ pub fn Limit.read(text: Str, quantity: Quantity) -> Limit fails BadLimit {
   }
 
   (digits, symbol) = text.cut(' ')
+  if runs_into_unit(digits, quantity) { fail :wrong_unit(quantity) }
   amount = read_amount(digits) else fail :bad_number
   for unit in Unit.all {
     if unit.quantity == quantity and unit.symbol == symbol { return Limit { digits, amount, unit } }
   }
 
   fail :wrong_unit(quantity)
+}
+
+// As in "1200°C", where only the space is missing.
+fn runs_into_unit(word: Str, quantity: Quantity) -> Bool {
+  Unit.all.any(
+    unit => unit.quantity == quantity
+      and word.strip_suffix(unit.symbol) is some(digits)
+      and read_amount(digits) is not none
+  )
 }
 
 fn read_amount(digits: Str) -> Amount? {
