@@ -15,7 +15,8 @@ Build it with `stet build -o tmp/recipe-check`, and name files or folders:
 
 `--all` makes the full pass, and prints every violation. `--rules` lists the rules. `--plant FILE`
 replaces the built-in ranges and interlocks with those in FILE, with or without either.
-`--amend FILE` changes just a few of the rules. The options may come in any order.
+`--amend FILE` changes just a few of the rules. The options may come in any order. `-h` prints the help,
+checks nothing and ends with 0, even beside a path.
 
 | Exit code | Meaning |
 |-|-|
@@ -66,6 +67,10 @@ If the file can't be read or breaks any of that, nothing is checked, and the exi
 error gives the first bad line, or else the first field that has no range:
 
     recipe-check: plant.txt: line 5: expected a space and then min or s after the limit's number
+
+**A file of rules that's cut at a line's end can't be told from a shorter one.** It's accepted without
+the rules that followed, so long as it's good as it stands. That goes for an amendment too. `--rules`
+shows which rules apply.
 
 **Stored values get no tolerance.** A panel stores the 16-bit float that's nearest to what was typed,
 and that's compared exactly. So **a typed 0.3 % is stored as 0.300049 %, and breaks a limit of 0.3 %.**

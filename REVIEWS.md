@@ -1,4 +1,6 @@
 # Reviews
+The ticket "Lost rules and bad advice" settled the bug and the five questions below. README.md says what
+holds today.
 
 ## 2027-01-07, at 61a9ebf: no bug found
 

@@ -179,6 +179,13 @@ test "naming no recipe is a mistake, and not a pass" with scenarios {
   })
 }
 
+test "-h beside a path prints the help, and ends with 0" with scenarios {
+  with_tool(() => {
+    stdout = run_command("--help").stdout
+    expect run_command(each("-h hot", "hot -h")) == CommandResult { stdout }
+  })
+}
+
 test "a reader that goes away ends the tool with 141" with scenarios {
   with_tool(() => {
     process = start_command("good")

@@ -86,6 +86,12 @@ test "the first field that has no range is named" {
     == "{field.label} has no range"
 }
 
+test "a file that's cut at a line's end is read as a shorter one" {
+  kept = each(16..20)
+  expect parse(wording.list_rules(published.rules).lines()[..kept].join("\n"))
+    == published.rules[..kept]
+}
+
 expect problem("") == "ramp rate has no range"
 
 test "a file is refused if its listing couldn't be given back" {
