@@ -156,13 +156,13 @@ first that isn't like the rule that it would replace:
   same fields count as alike is only tested, for every pair of kinds.
 - Either way, the rules apply in order of number, with 1 to 8 first. No two have the same number, none
   is above 999, and every field has a range.
-- No line that's ignored holds one of those other line breaks, apart from carriage returns around it.
-  So the text after one is never taken for part of a comment.
+- No comment in an accepted file holds a carriage return, a vertical tab, a form feed, U+0085, U+2028
+  or U+2029, apart from carriage returns around it. So no rule can hide behind one.
 - Each limit has the value that its digits spell, and is in a unit of its field. Ranges and bands have
   their ends in order, and each interlock ties or forbids only what it may.
 - An export that passes obeys each of those rules.
 
-Three things here are only tested: that a name or a symbol, such as "binder" or "°F/min", is taken for
+Three more things here are only tested: that a name or a symbol, such as "binder" or "°F/min", is taken for
 the right field or unit; that every good file is accepted; and that one whose numbers don't rise is
 refused.
 
