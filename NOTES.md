@@ -4,39 +4,32 @@
 None.
 
 ## What must always hold
-1. Under any plant's rules, amended or not, the violation that I'm shown is the first one that a full
-   pass over every rule would show.
-2. A recipe that passes the quick check passes the full one too.
-3. A setpoint that's converted to the working unit and back has the same 16 bits as before.
-4. Under any plant's rules, amended or not, a missing field is reported first, and never taken for zero.
-5. No recipe passes that breaks a rule of the amendment, or a built-in or plant's rule that applies and
-   that the amendment didn't replace, whichever units the recipe and the rule are in.
-6. A file that's damaged or can't be read never counts as passed, and doesn't hide the others.
-7. A plant's file or an amendment that isn't wholly understood checks nothing.
-8. What `--rules` prints, given back as a plant's file, gives the same reports.
-9. An amendment never removes a rule unless it puts a like one in its place.
-10. Text that follows a line feed, a carriage return, a vertical tab, a form feed, U+0085, U+2028 or
-    U+2029 is never taken as part of the comment before it.
+1. Under any plant's rules, amended or not, stopping early shows the first violation that a full pass
+   over every rule would show, and only passes a recipe that the full pass would pass.
+2. A setpoint that's converted to the working unit and back has the same 16 bits as before.
+3. Under any plant's rules, amended or not, a missing field is reported first, and never taken for zero.
+4. No recipe passes that breaks a rule of the amendment, or a built-in or plant's rule that applies,
+   whichever units the recipe and the rule are in. An amendment never removes a rule unless it puts a
+   like one in its place.
+5. A file that's damaged or can't be read never counts as passed, and doesn't hide the others.
+6. A plant's file or an amendment that isn't wholly understood checks nothing. So text that follows a
+   line feed, a carriage return, a vertical tab, a form feed, U+0085, U+2028 or U+2029 is never taken
+   as part of the comment before it.
+7. What `--rules` prints, given back as a plant's file, gives the same reports.
 
 ## Other rules
 - The working units are °C, minutes, °C/min, rpm and percent of the batch.
-- A recipe needs at least one kiln segment and one mixer stage.
 - A limit itself is allowed, and "above" means strictly above.
-- The stored value is what's judged, with no tolerance, since it's what the panel will run. So a typed
-  0.15 °F/s, which a 16-bit float holds as 0.150024, is above 5 °C/min.
-- Values are shown to six significant digits, as stored and then in the working unit. So one that's
-  just past a plant's limit can look equal to it, as 2232 °F does to 1222.22 °C.
 - A ramp rate is how fast the kiln moves to that segment's soak temperature, whether it heats or
   cools, so it's always positive. A soak's interlock limits only its own segment's ramp.
 - Additives belong to the whole batch, so a fast speed in any stage forbids them. Forbidden means 0 %.
   An interlock between two additives is checked once, and names no segment or stage.
 - An additive that isn't used has to be stored as 0 %. A blank one is missing.
-- The rules for missing fields come first. `--all` also lists each later rule that needs the field.
+- For a missing field, `--all` also lists each later rule that needs the field.
 - An infinity or a NaN breaks its field's range, and each interlock that reads it.
 - A start, soak or ramp that's missing, infinite or a NaN breaks every heating and cooling rule at that
   segment, even if the other values show that the segment stays out of the band.
 - If several segments or stages break the same rule, the earliest comes first.
-- A unit that doesn't suit its field, such as a hold time in °C, makes the file unreadable.
 - Every file below a folder is checked, in order of name, whatever it's called. Anything there that
   isn't an export, including a symbolic link, is reported as unreadable. So is a named folder that has
   no files. An empty subfolder is passed over.
@@ -45,10 +38,8 @@ None.
   far. Only the exit code says that a report is whole.
 - No two names are printed alike. A byte that isn't UTF-8 is shown as in `\x{e4}`, a control
   character as in `\x0a`, and a backslash before an x as `\x5c`.
-- If one file is unreadable and another breaks a rule, the exit code is 2.
 - Giving `--plant` or `--amend` twice is refused, with exit code 2, so that neither file is passed over.
 - A plant's file is refused if its listing, with rules 1 to 8, would be over 1,000,000 bytes.
-- An amendment can't replace rules 1 to 8. Like a plant's file, it may only repeat them exactly.
 - An amendment that has an unlike rule, and would list as too large, is refused for the unlike rule.
 - In a plant's file, a limit needs a digit on each side of its point, so `.5` and `5.` are refused. Its
   maximum of 65504 is in the unit that it's written in.

@@ -74,7 +74,8 @@ shows which rules apply.
 
 **Stored values get no tolerance.** A panel stores the 16-bit float that's nearest to what was typed,
 and that's compared exactly. So **a typed 0.3 % is stored as 0.300049 %, and breaks a limit of 0.3 %.**
-The report rounds a stored value to six digits, so its own number may not be enough of a limit. To
+The report rounds each value to six significant digits, so one that's just past a plant's limit can look
+equal to it, as 2232 °F does to 1222.22 °C, and the report's own number may not be enough of a limit. To
 allow the value, move **up for a high end, and down for a low end:**
 
 1. Take the stored value from the report, in the panel's unit, and not the one in brackets.
