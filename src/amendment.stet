@@ -2,9 +2,10 @@
 // differ.
 import ./blanks
 import ./meaning
-import ./plant_file { BadPlant, are_well_formed, is_ignored, lines_of }
+import ./plant_file { BadPlant, is_ignored, lines_of }
 import ./recipe { Field }
 import ./rule { Rule }
+import ./rule_list { are_well_formed, has_every_range }
 import ./wording
 
 must only panic explicitly
@@ -26,12 +27,12 @@ BadAmendment is Shown {
 
 // Returns the amendment's rules, and the earlier ones that it doesn't replace, in order of number.
 pub fn apply(earlier: [Rule], bytes: [u8]) -> List<Rule> fails BadPlant | BadAmendment {
-  proved require are_well_formed(earlier), plant_file.has_every_range(earlier)
+  proved require are_well_formed(earlier), has_every_range(earlier)
   claim if succeeds {
     are_well_formed(result) and blanks.begins_with_required(result)
   }
 
-  claim if succeeds { plant_file.has_every_range(result) }
+  claim if succeeds { has_every_range(result) }
 
   // A file with nothing written in it, as a failed copy leaves, never passes for an amendment.
   claim if succeeds {
@@ -84,7 +85,7 @@ pub fn apply(earlier: [Rule], bytes: [u8]) -> List<Rule> fails BadPlant | BadAme
   rules = merge(earlier, changes)
 
   // What `--rules` prints has to be a good plant's file.
-  if not plant_file.listing_fits(rules) { fail BadAmendment.listing_too_large }
+  if not rule_list.listing_fits(rules) { fail BadAmendment.listing_too_large }
   rules
 }
 

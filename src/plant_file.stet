@@ -4,8 +4,8 @@ import ./meaning
 import ./published
 import ./recipe { Field }
 import ./rule { Rule }
+import ./rule_list { are_well_formed, has_every_range }
 import ./rule_text
-import ./wording
 
 must only panic explicitly
 
@@ -43,8 +43,8 @@ pub fn parse(bytes: [u8]) -> List<Rule> fails BadPlant {
   claim if succeeds { has_every_range(result) }
 
   rules = read_rules(split_lines(bytes))
-  if field_without_range(rules) is some(field) { fail :no_range(field) }
-  if not listing_fits(rules) { fail :listing_too_large }
+  if rule_list.field_without_range(rules) is some(field) { fail :no_range(field) }
+  if not rule_list.listing_fits(rules) { fail :listing_too_large }
   rules
 }
 
@@ -90,23 +90,6 @@ fn has_stray_break(line: Str) -> Bool {
   stray_breaks.any(mark => line.contains(mark))
 }
 
-fn field_without_range(rules: [Rule]) -> Field? {
-  claim if result is none { has_every_range(rules) }
-
-  for field in Field.all {
-    if not rules.any(rule => is_range_of(field, rule)) { return field }
-  }
-
-  none
-}
-
-// What `--rules` prints has to fit in a plant's file too.
-pub fn listing_fits(rules: [Rule]) -> Bool { wording.list_rules(rules).size <= max_size }
-
-fn is_range_of(field: Field, rule: Rule) -> Bool {
-  rule.condition is :range(own, _, _) and own == field
-}
-
 // Each line that isn't ignored is one of the rules, word for word. After the first eight, each rule
 // is one of the lines.
 pub spec fn are_rules_of(rules: [Rule], lines: [[u8]]) -> Bool {
@@ -115,24 +98,6 @@ pub spec fn are_rules_of(rules: [Rule], lines: [[u8]]) -> Bool {
       is_ignored(line) or any rule in rules { meaning.line_of(rule) == line }
     }
     and every i in 8..rules.size { lines.has(meaning.line_of(rules[i])) }
-}
-
-// Rules 1 to 8 come first. All the rules are allowed, and their numbers rise.
-pub spec fn are_well_formed(rules: [Rule]) -> Bool {
-  rules.size >= 8
-    and rules[..8] == published.required
-    and every rule in rules {
-      meaning.is_allowed(rule.condition) and rule.number.value <= 999
-    }
-    and every j in 0..rules.size {
-      every i in 0..j { rules[i].number.value < rules[j].number.value }
-    }
-}
-
-pub spec fn has_every_range(rules: [Rule]) -> Bool {
-  every field: Field {
-    any rule in rules { rule.condition is :range(own, _, _) and own == field }
-  }
 }
 
 pub spec fn lines_of(bytes: [u8]) -> [[u8]] {

@@ -1,5 +1,6 @@
 import ./rule_text { BadRule }
 import ./samples { ranges }
+import ./wording
 
 fn problem(bytes: [u8]) -> Text {
   _ = parse(bytes) catch e { return "{e}" }

@@ -8,6 +8,7 @@ import ./plant_file
 import ./published
 import ./recipe { Field, Recipe }
 import ./rule { Rule }
+import ./rule_list
 import ./safety
 import ./wording
 
@@ -93,7 +94,7 @@ pub proof fn pass_breaks_no_line(plant: [u8], bytes: [u8], extent: Extent) {
 
 // A passed recipe obeys each line of the amendment, and each earlier rule that no line replaced.
 pub proof fn pass_breaks_no_amended_rule(earlier: [Rule], file: [u8], bytes: [u8], extent: Extent) {
-  require plant_file.are_well_formed(earlier), plant_file.has_every_range(earlier)
+  require rule_list.are_well_formed(earlier), rule_list.has_every_range(earlier)
   claim if amendment.apply(earlier, file) returns rules and judge(rules, bytes, extent) is :passed {
     panel_file.decode(bytes) returns recipe
       and every line in plant_file.lines_of(file) {
