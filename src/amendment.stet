@@ -2,9 +2,10 @@
 // differ.
 import ./blanks
 import ./meaning
-import ./plant_file { BadPlant, is_ignored, lines_of }
+import ./published
 import ./recipe { Field }
 import ./rule { Rule }
+import ./rule_file { BadLine, Entry, has_every_line, is_own_rule, lines_of }
 import ./rule_list { are_well_formed, has_every_range }
 import ./wording
 
@@ -20,13 +21,13 @@ BadAmendment is Shown {
       :unlike(line_number, lost) =>
         "line {line_number}: this isn't like the rule that it would replace, {lost}"
       :listing_too_large =>
-        "once it's applied, the rules would have more than {plant_file.max_size} bytes"
+        "once it's applied, the rules would have more than {rule_file.max_size} bytes"
     }
   }
 }
 
 // Returns the amendment's rules, and the earlier ones that it doesn't replace, in order of number.
-pub fn apply(earlier: [Rule], bytes: [u8]) -> List<Rule> fails BadPlant | BadAmendment {
+pub fn apply(earlier: [Rule], bytes: [u8]) -> List<Rule> fails BadLine | BadAmendment {
   proved require are_well_formed(earlier), has_every_range(earlier)
   claim if succeeds {
     are_well_formed(result) and blanks.begins_with_required(result)
@@ -39,12 +40,7 @@ pub fn apply(earlier: [Rule], bytes: [u8]) -> List<Rule> fails BadPlant | BadAme
     any line in lines_of(bytes) { line.size > 0 }
   }
 
-  // Each line that isn't ignored is one of the rules, word for word.
-  claim if succeeds {
-    every line in lines_of(bytes) {
-      is_ignored(line) or any rule in result { meaning.line_of(rule) == line }
-    }
-  }
+  claim if succeeds { has_every_line(result, lines_of(bytes)) }
 
   // An earlier rule only goes if one of the lines has its number.
   claim if succeeds {
@@ -53,16 +49,8 @@ pub fn apply(earlier: [Rule], bytes: [u8]) -> List<Rule> fails BadPlant | BadAme
     }
   }
 
-  // Even then, a like rule takes its place, and still watches the same fields.
-  claim if succeeds {
-    every rule in earlier {
-      any other in result {
-        other.number.value == rule.number.value
-          and other.is_like(rule)
-          and every field: Field { other.reads(field) == rule.reads(field) }
-      }
-    }
-  }
+  // Even then, a like rule takes its place.
+  claim if succeeds { has_every_like(result, earlier) }
 
   // No rule is made up.
   claim if succeeds {
@@ -71,31 +59,23 @@ pub fn apply(earlier: [Rule], bytes: [u8]) -> List<Rule> fails BadPlant | BadAme
     }
   }
 
-  lines = plant_file.split_lines(bytes)
+  lines = rule_file.split_lines(bytes)
   if lines.all(line => line.is_empty()) { fail BadAmendment.empty }
 
-  changes = plant_file.read_rules(lines)
-  for change in changes {
-    if earlier.first_where(rule => clashes(change, rule)) is some(lost) {
-      index = lines.find(wording.describe_rule(change)) else panic("a rule is printed as its line")
-      fail BadAmendment.unlike(index + 1, wording.describe_rule(lost))
-    }
-  }
+  rules = merge(earlier, rule_file.read_entries(lines))
 
-  rules = merge(earlier, changes)
+  // This accounts for the lines that only repeat one of rules 1 to 8.
+  prove every rule in published.required { rules.has(rule) }
 
-  // What `--rules` prints has to be a good plant's file.
   if not rule_list.listing_fits(rules) { fail BadAmendment.listing_too_large }
   rules
 }
 
-fn clashes(change: Rule, rule: Rule) -> Bool {
-  change.number.value == rule.number.value and not change.is_like(rule)
-}
-
-fn merge(earlier: [Rule], changes: [Rule]) -> List<Rule> {
-  proved require are_well_formed(earlier), are_well_formed(changes)
-  claim are_well_formed(result) and is_merged(result, earlier, changes)
+fn merge(earlier: [Rule], changes: [Entry]) -> List<Rule> fails BadAmendment {
+  proved require are_well_formed(earlier), rule_file.are_in_order(changes)
+  claim if succeeds {
+    are_well_formed(result) and is_merged(result, earlier, changes)
+  }
 
   var rules = copy earlier
   for index, change in changes {
@@ -107,27 +87,45 @@ fn merge(earlier: [Rule], changes: [Rule]) -> List<Rule> {
   rules
 }
 
-fn put(edit rules: List<Rule>, take change: Rule) {
-  proved require are_well_formed(rules)
-  proved require meaning.is_allowed(change.condition), change.number.value <= 999
-  proved require change.number.value > 8 or rules[..8].has(change)
-  claim are_well_formed(rules) and is_merged(rules, old rules, [change])
+// Adds the change in order of number, or puts it in place of the like rule that has its number.
+fn put(edit rules: List<Rule>, change: Entry) fails BadAmendment {
+  proved require are_well_formed(rules), is_own_rule(change.rule)
+  claim if succeeds {
+    are_well_formed(rules) and is_merged(rules, old rules, [change])
+  }
 
-  at = rules.partition_point(rule => rule.number.value < change.number.value)
-  if at < rules.size and rules[at].number.value == change.number.value {
-    rules[at] = change
+  number = change.rule.number.value
+  at = rules.partition_point(rule => rule.number.value < number)
+  if at == rules.size or rules[at].number.value != number {
+    rules.insert(at, change.rule)
+  } else if change.rule.is_like(rules[at]) {
+    rules[at] = change.rule
   } else {
-    rules.insert(at, change)
+    fail :unlike(change.line_number, wording.describe_rule(rules[at]))
   }
 }
 
 // The rules are the changes, and the earlier rules whose numbers no change has.
-spec fn is_merged(rules: [Rule], earlier: [Rule], changes: [Rule]) -> Bool {
-  every change in changes { rules.has(change) }
+spec fn is_merged(rules: [Rule], earlier: [Rule], changes: [Entry]) -> Bool {
+  every change in changes { rules.has(change.rule) }
     and every rule in earlier {
-      rules.has(rule) or any change in changes { change.number.value == rule.number.value }
+      rules.has(rule) or any change in changes { change.rule.number.value == rule.number.value }
     }
-    and every rule in rules { earlier.has(rule) or changes.has(rule) }
+    and every rule in rules {
+      earlier.has(rule) or any change in changes { change.rule == rule }
+    }
+    and has_every_like(rules, earlier)
+}
+
+// Each earlier rule's number still belongs to a like rule, which watches the same fields.
+spec fn has_every_like(rules: [Rule], earlier: [Rule]) -> Bool {
+  every rule in earlier {
+    any other in rules {
+      other.number.value == rule.number.value
+        and other.is_like(rule)
+        and every field: Field { other.reads(field) == rule.reads(field) }
+    }
+  }
 }
 
 // One of the lines is now the rule that has this one's number.

@@ -1,4 +1,4 @@
-import ./published
+import ./plant_file
 import ./rule { can_tie }
 import ./rule_text { BadRule }
 import ./samples { ranges, units_of }
@@ -106,9 +106,9 @@ test "the first unlike line is named, unless a line is badly written" {
 
 test "an amendment is refused if the amended listing couldn't be given back" {
   line = "21: {slow}\n"
-  zeros = "0".repeat(plant_file.max_size - built_in.size - "rule {line}".size)
+  zeros = "0".repeat(rule_file.max_size - built_in.size - "rule {line}".size)
   fitting = apply(published.rules, "rule {zeros}{line}")
-  expect wording.list_rules(fitting).size == plant_file.max_size
+  expect wording.list_rules(fitting).size == rule_file.max_size
   expect plant_file.parse(wording.list_rules(fitting)) == fitting
   expect problem("rule 0{zeros}{line}")
     == "once it's applied, the rules would have more than 1000000 bytes"

@@ -6,6 +6,7 @@ import ./panel_file
 import ./plant_file
 import ./published
 import ./rule { Rule }
+import ./rule_file
 import ./verdict { Extent, Verdict }
 import ./wording
 
@@ -217,12 +218,12 @@ fn run_with_chosen_rules(options: Options) -> u8 {
 
   var rules = copy published.rules
   if options.plant is some(file) {
-    bytes = io.read(file.path(), plant_file.max_size) catch e { return refuse(file, "{e.reason}") }
+    bytes = io.read(file.path(), rule_file.max_size) catch e { return refuse(file, "{e.reason}") }
     rules = plant_file.parse(bytes) catch e { return refuse(file, "{e}") }
   }
 
   if options.amend is some(file) {
-    bytes = io.read(file.path(), plant_file.max_size) catch e { return refuse(file, "{e.reason}") }
+    bytes = io.read(file.path(), rule_file.max_size) catch e { return refuse(file, "{e.reason}") }
     rules = amendment.apply(rules, bytes) catch e { return refuse(file, "{e}") }
   }
 

@@ -1,3 +1,4 @@
+import ./rule_file { max_size }
 import ./rule_text { BadRule }
 import ./samples { ranges }
 import ./wording
@@ -100,5 +101,5 @@ test "a file is refused if its listing couldn't be given back" {
   fitting = parse(ranges.replace("720 min", "{zeros}720 min"))
   expect wording.list_rules(fitting).size == max_size
   expect parse(wording.list_rules(fitting)) == fitting
-  expect parse(ranges.replace("720 min", "0{zeros}720 min")) fails :listing_too_large
+  expect parse(ranges.replace("720 min", "0{zeros}720 min")) fails BadPlant.listing_too_large
 }

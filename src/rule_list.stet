@@ -1,9 +1,9 @@
 // What any list of rules must be, whether it comes from a plant's file or has been amended.
 import ./meaning
-import ./plant_file
 import ./published
 import ./recipe { Field }
 import ./rule { Rule }
+import ./rule_file
 import ./wording
 
 must only panic explicitly
@@ -23,7 +23,7 @@ fn is_range_of(field: Field, rule: Rule) -> Bool {
 }
 
 // What `--rules` prints has to fit in a plant's file too.
-pub fn listing_fits(rules: [Rule]) -> Bool { wording.list_rules(rules).size <= plant_file.max_size }
+pub fn listing_fits(rules: [Rule]) -> Bool { wording.list_rules(rules).size <= rule_file.max_size }
 
 // Rules 1 to 8 come first. All the rules are allowed, and their numbers rise.
 pub spec fn are_well_formed(rules: [Rule]) -> Bool {

@@ -8,6 +8,7 @@ import ./plant_file
 import ./published
 import ./recipe { Field, Recipe }
 import ./rule { Rule }
+import ./rule_file
 import ./rule_list
 import ./safety
 import ./wording
@@ -84,8 +85,8 @@ pub fn judge(rules: [Rule], bytes: [u8], extent: Extent) -> Verdict {
 // From one file to the other: each line of the plant's is a rule that a passed recipe obeys.
 pub proof fn pass_breaks_no_line(plant: [u8], bytes: [u8], extent: Extent) {
   claim if plant_file.parse(plant) returns rules and judge(rules, bytes, extent) is :passed {
-    panel_file.decode(bytes) returns recipe and every line in plant_file.lines_of(plant) {
-      plant_file.is_ignored(line) or any rule in rules {
+    panel_file.decode(bytes) returns recipe and every line in rule_file.lines_of(plant) {
+      rule_file.is_ignored(line) or any rule in rules {
         meaning.line_of(rule) == line and meaning.obeys(recipe, rule.condition)
       }
     }
@@ -97,14 +98,14 @@ pub proof fn pass_breaks_no_amended_rule(earlier: [Rule], file: [u8], bytes: [u8
   require rule_list.are_well_formed(earlier), rule_list.has_every_range(earlier)
   claim if amendment.apply(earlier, file) returns rules and judge(rules, bytes, extent) is :passed {
     panel_file.decode(bytes) returns recipe
-      and every line in plant_file.lines_of(file) {
-        plant_file.is_ignored(line) or any rule in rules {
+      and every line in rule_file.lines_of(file) {
+        rule_file.is_ignored(line) or any rule in rules {
           meaning.line_of(rule) == line and meaning.obeys(recipe, rule.condition)
         }
       }
       and every rule in earlier {
         meaning.obeys(recipe, rule.condition)
-          or amendment.is_replaced(rule, rules, plant_file.lines_of(file))
+          or amendment.is_replaced(rule, rules, rule_file.lines_of(file))
       }
   }
 }
