@@ -1,3 +1,4 @@
+import ./failures { failure_text }
 import ./plant_file
 import ./rule { can_tie }
 import ./rule_text { BadRule }
@@ -9,13 +10,6 @@ const built_in = wording.list_rules(published.rules)
 const slow = "binder above 3 % limits ramp rate to 2 °C/min"
 
 fn amended(amendment: [u8]) -> Text { wording.list_rules(apply(published.rules, amendment)) }
-
-fn problem(amendment: [u8]) -> Text { problem_with(published.rules, amendment) }
-
-fn problem_with(earlier: [Rule], amendment: [u8]) -> Text {
-  _ = apply(earlier, amendment) catch e { return "{e}" }
-  "none"
-}
 
 test "an amendment with no rules of its own changes nothing" {
   text = each("#", "\u{feff}\n\t#", "# Nothing yet\r\n\n", required, built_in)
@@ -42,15 +36,17 @@ test "other rules are added in order of value, and not of their digits" {
 
 test "rules 1 to 8 can't be replaced" {
   for number in 1..=8 {
-    expect problem("# a\nrule {number}: {slow}") == "line 2: {BadRule.reworded.message}"
+    expect failure_text(() => amended("# a\nrule {number}: {slow}"))
+      == "line 2: {BadRule.reworded.message}"
   }
 }
 
 test "the first bad line is named, as in a plant's file" {
-  expect problem("rule 95: {slow}\n\nrule {each("095", "20")}: {slow}\nwhat")
+  expect failure_text(() => amended("rule 95: {slow}\n\nrule {each("095", "20")}: {slow}\nwhat"))
     .starts_with("line 3: the numbers must rise")
-  expect problem("rule 11: {slow}\nrule 1000: {slow}") == "line 2: {BadRule.bad_number.message}"
-  expect problem(['\n', '#', 0xb0]) == "line 2: this isn't UTF-8"
+  expect failure_text(() => amended("rule 11: {slow}\nrule 1000: {slow}"))
+    == "line 2: {BadRule.bad_number.message}"
+  expect failure_text(() => amended(['\n', '#', 0xb0])) == "line 2: this isn't UTF-8"
 }
 
 // A rule of every kind for every field, or pair of fields, each after what it's about.
@@ -84,7 +80,8 @@ test "a rule of any kind is replaced by each like one, and by no other" {
       if subject == other_subject {
         expect wording.list_rules(apply(earlier, line)) == "{built_in}{line}\n"
       } else {
-        expect problem_with(earlier, line) == "{BadAmendment.unlike(1, "rule 30: {words}")}"
+        expect failure_text(() => apply(earlier, line))
+          == "{BadAmendment.unlike(1, "rule 30: {words}")}"
       }
     }
   }
@@ -94,14 +91,15 @@ test "a field's last range can't be taken away, even if it's given again under a
   number = 9 + Int(each(Field.all))
   range = built_in.lines()[number - 1]
   moved = range.replace("rule {number}:", "rule 50:")
-  expect problem("rule {number}: {slow}\n{each("", moved)}") == "{BadAmendment.unlike(1, range)}"
+  expect failure_text(() => amended("rule {number}: {slow}\n{each("", moved)}"))
+    == "{BadAmendment.unlike(1, range)}"
 }
 
 test "the first unlike line is named, unless a line is badly written" {
   lines = "\u{feff}# rule 17: {slow}\r\nrule 3: hold time must be set\n\n"
     + "rule 14: binder must be from 0 % to 9 %\n\t rule 017: {slow} \r\nrule 18: {slow}\n"
   expect apply(published.rules, lines) fails BadAmendment.unlike(5, _)
-  expect problem(lines + "what") == "line 7: {BadRule.unknown_form.message}"
+  expect failure_text(() => amended(lines + "what")) == "line 7: {BadRule.unknown_form.message}"
 }
 
 test "an amendment is refused if the amended listing couldn't be given back" {
@@ -110,7 +108,7 @@ test "an amendment is refused if the amended listing couldn't be given back" {
   fitting = apply(published.rules, "rule {zeros}{line}")
   expect wording.list_rules(fitting).size == rule_file.max_size
   expect plant_file.parse(wording.list_rules(fitting)) == fitting
-  expect problem("rule 0{zeros}{line}")
+  expect failure_text(() => amended("rule 0{zeros}{line}"))
     == "once it's applied, the rules would have more than 1000000 bytes"
 
   // A rule that's replaced takes no room.

@@ -1,3 +1,4 @@
+import ./failures { failure_text }
 import ./samples { any_recipe, changed, export, set, stoneware, with_checksum }
 
 // The sample's file with one byte replaced, and a checksum that matches.
@@ -60,20 +61,18 @@ test "a file with a good checksum is still refused if it makes no sense" {
   expect decode(export(Recipe { ..stoneware(), speeds: [] })) fails :no_stages
 }
 
-fn refusal(bytes: [u8]) -> Text {
-  _ = decode(bytes) catch damage { return "{damage}" }
-  "accepted"
-}
-
 test "each refusal says what's wrong" {
   bytes = export(stoneware())
-  expect refusal([]) == "not a panel export file"
-  expect refusal(bytes[..9]) == "the file ends inside its header"
-  expect refusal(patched(5, 1)) == "format version 257 isn't supported"
-  expect refusal(patched(6, 3)) == "the file has 50 bytes, but its header needs 59"
-  expect refusal(bytes[..46] + [0, 0, 0, 0]) == "the checksum doesn't match"
-  expect refusal(export(Recipe { ..stoneware(), segments: [] })) == "the recipe has no kiln segment"
-  expect refusal(export(Recipe { ..stoneware(), speeds: [] })) == "the recipe has no mixer stage"
+  expect failure_text(() => decode([])) == "not a panel export file"
+  expect failure_text(() => decode(bytes[..9])) == "the file ends inside its header"
+  expect failure_text(() => decode(patched(5, 1))) == "format version 257 isn't supported"
+  expect failure_text(() => decode(patched(6, 3)))
+    == "the file has 50 bytes, but its header needs 59"
+  expect failure_text(() => decode(bytes[..46] + [0, 0, 0, 0])) == "the checksum doesn't match"
+  expect failure_text(() => decode(export(Recipe { ..stoneware(), segments: [] })))
+    == "the recipe has no kiln segment"
+  expect failure_text(() => decode(export(Recipe { ..stoneware(), speeds: [] })))
+    == "the recipe has no mixer stage"
 }
 
 test "a wrong unit is refused by its own field and offset" {
@@ -81,8 +80,10 @@ test "a wrong unit is refused by its own field and offset" {
     + [:deflocculant, :binder, :fiber, :pore_former]
   for index, field in slots {
     at = 10 + 3 * index
-    expect refusal(patched(at, 255)) == "code 255 at byte {at} isn't a unit of {field.label}"
+    expect failure_text(() => decode(patched(at, 255)))
+      == "code 255 at byte {at} isn't a unit of {field.label}"
     other: u8 = if field is :soak { 3 } else { 1 }
-    expect refusal(patched(at, other)) == "code {other} at byte {at} isn't a unit of {field.label}"
+    expect failure_text(() => decode(patched(at, other)))
+      == "code {other} at byte {at} isn't a unit of {field.label}"
   }
 }

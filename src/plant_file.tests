@@ -1,12 +1,8 @@
+import ./failures { failure_text }
 import ./rule_file { max_size }
 import ./rule_text { BadRule }
 import ./samples { ranges }
 import ./wording
-
-fn problem(bytes: [u8]) -> Text {
-  _ = parse(bytes) catch e { return "{e}" }
-  "none"
-}
 
 const required = wording.list_rules(published.required)
 
@@ -33,9 +29,10 @@ test "a byte-order mark, padding, empty lines and comments are ignored" {
 
 test "nothing else is ignored" {
   odd = each("\u{feff}", "\u{feff}# a", "\u{a0}", "\u{b}", "\u{c}", "\u{0}", "// a")
-  expect problem("\n{odd}\n{ranges}").starts_with("line 2: ")
-  expect problem("\u{feff}{odd}\n{ranges}").starts_with("line 1: ")
-  expect problem(ranges.replace_first("\n", each("\r", " # a\n"))).starts_with("line 1: ")
+  expect failure_text(() => parse("\n{odd}\n{ranges}")).starts_with("line 2: ")
+  expect failure_text(() => parse("\u{feff}{odd}\n{ranges}")).starts_with("line 1: ")
+  expect failure_text(() => parse(ranges.replace_first("\n", each("\r", " # a\n"))))
+    .starts_with("line 1: ")
 }
 
 const other_breaks: List<Char> = ['\r', '\u{b}', '\u{c}', '\u{85}', '\u{2028}', '\u{2029}']
@@ -46,9 +43,9 @@ test "any other line break makes a line bad, wherever it is, unless it's padding
   for at in 0..=line.size {
     file = "{ranges}\r\n{line[..at]}{mark}{line[at..]}\r\n# z"
     if mark == '\r' and (at == 0 or at == line.size) {
-      expect problem(file) == problem("{ranges}\n{line}")
+      expect failure_text(() => parse(file)) == failure_text(() => parse("{ranges}\n{line}"))
     } else {
-      expect problem(file).starts_with("line 10: lines must end with a line feed")
+      expect failure_text(() => parse(file)).starts_with("line 10: lines must end with a line feed")
     }
   }
 }
@@ -66,26 +63,30 @@ test "a comment can hold every other character" {
 
 test "the first bad line is named, counting every line" {
   latin_1: List<u8> = ['#', 0xb0, 'C', '\n']
-  expect problem(concat(["# a\n\n", latin_1, "what\n", ranges])) == "line 3: this isn't UTF-8"
-  expect problem(concat(["\r\nwhat\n", latin_1])) == "line 2: {BadRule.unknown_form.message}"
-  expect problem(ranges.replace("720 min", "720 °C"))
+  expect failure_text(() => parse(concat(["# a\n\n", latin_1, "what\n", ranges])))
+    == "line 3: this isn't UTF-8"
+  expect failure_text(() => parse(concat(["\r\nwhat\n", latin_1])))
+    == "line 2: {BadRule.unknown_form.message}"
+  expect failure_text(() => parse(ranges.replace("720 min", "720 °C")))
     == "line 3: expected a space and then min or s after the limit's number"
 }
 
 test "the numbers must rise" {
   number = each("9", "16", "016")
-  expect problem("{ranges}rule {number}: binder must be from 0 % to 1 %")
+  expect failure_text(() => parse("{ranges}rule {number}: binder must be from 0 % to 1 %"))
     .starts_with("line 9: the numbers must rise")
-  expect problem("{ranges}rule 3: hold time must be set")
+  expect failure_text(() => parse("{ranges}rule 3: hold time must be set"))
     == "line 9: the numbers must rise, but rule 3 follows rule 16"
-  expect problem("rule 3: hold time must be set\n".repeat(2) + ranges).starts_with("line 2: ")
+  expect failure_text(() => parse("rule 3: hold time must be set\n".repeat(2) + ranges))
+    .starts_with("line 2: ")
 }
 
 test "the first field that has no range is named" {
   field = each(Field.all)
   kept = ranges.lines().filter(line => not line.contains(field.label) and not line.contains("pore"))
-  expect problem(kept.join("\n") + "\nrule 17: pore former above 1 % forbids fiber")
-    == "{field.label} has no range"
+  expect failure_text(
+    () => parse(kept.join("\n") + "\nrule 17: pore former above 1 % forbids fiber")
+  ) == "{field.label} has no range"
 }
 
 test "a file that's cut at a line's end is read as a shorter one" {
@@ -94,7 +95,7 @@ test "a file that's cut at a line's end is read as a shorter one" {
     == published.rules[..kept]
 }
 
-expect problem("") == "ramp rate has no range"
+expect failure_text(() => parse("")) == "ramp rate has no range"
 
 test "a file is refused if its listing couldn't be given back" {
   zeros = "0".repeat(max_size - required.size - ranges.size)

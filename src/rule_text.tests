@@ -1,3 +1,4 @@
+import ./failures { failure_text }
 import ./samples { band, limit_of, number_of, units_of }
 import ./units { Unit }
 
@@ -43,28 +44,23 @@ test "a rule with a word too few, or a word or a space too many, is refused" {
   }
 }
 
-fn reason(line: Str) -> Text {
-  _ = read(line) catch e { return "{e}" }
-  "none"
-}
-
 test "each limit of each form is told which units it takes, if its space is missing" {
   for line in forms {
     words = line.split(' ').map(word => "{word}")
     for at, word in words {
       unit = Unit.all.first_where(unit => unit.symbol == word) else continue
       joined = words[..at].join(" ") + words[at..].join(" ")
-      expect reason(joined) == "{BadLimit.wrong_unit(unit.quantity)}"
+      expect failure_text(() => read(joined)) == "{BadLimit.wrong_unit(unit.quantity)}"
     }
   }
 }
 
-fn refusal(line: Str) -> BadRule? {
+fn fault_in(line: Str) -> BadRule? {
   _ = read(line) catch BadRule(problem) { return problem }
   none
 }
 
-test refusal {
+test fault_in {
   "Rule 9: fiber must be from 0 % to 3 %"                           => :unknown_form
   "rule 9:\tfiber must be from 0 % to 3 %"                          => :unknown_form
   "rule 9: fiber must be set"                                       => :unknown_form
@@ -91,8 +87,8 @@ test "an interlock ties any two different fields, except the kiln's and the mixe
       is_apart = a == b or (kiln.has(a) and b == :speed) or (a == :speed and kiln.has(b))
       expected: BadRule? = if is_apart { :cannot_tie } else { none }
       cause = "rule 9: {a.label} above 1 {units_of(a)[0].symbol}"
-      expect refusal("{cause} limits {b.label} to 0 {units_of(b)[0].symbol}") == expected
-      expect refusal("{cause} forbids {b.label}")
+      expect fault_in("{cause} limits {b.label} to 0 {units_of(b)[0].symbol}") == expected
+      expect fault_in("{cause} forbids {b.label}")
         == if kiln.has(b) or b == :speed { :not_an_additive } else { expected }
     }
   }
