@@ -2,17 +2,16 @@ import ./failures { failure_text }
 import ./plant_file
 import ./rule { can_tie }
 import ./rule_text { BadRule }
-import ./samples { ranges, units_of }
+import ./samples { ranges, required_listing, units_of }
 import ./wording
 
-const required = wording.list_rules(published.required)
 const built_in = wording.list_rules(published.rules)
 const slow = "binder above 3 % limits ramp rate to 2 °C/min"
 
 fn amended(amendment: [u8]) -> Text { wording.list_rules(apply(published.rules, amendment)) }
 
 test "an amendment with no rules of its own changes nothing" {
-  text = each("#", "\u{feff}\n\t#", "# Nothing yet\r\n\n", required, built_in)
+  text = each("#", "\u{feff}\n\t#", "# Nothing yet\r\n\n", required_listing, built_in)
   expect amended(text) == built_in
 }
 

@@ -3,8 +3,7 @@ import codec
 import sim
 import system
 import server/scenarios { CommandResult, run_command, start_command, write_file }
-import ./recipe { Additives, Recipe, Segment }
-import ./samples { changed, export, ranges, set, stoneware }
+import ./samples { changed, export, firing, ranges, required_listing, set, stoneware }
 
 const too_hot = "rule 10, segment 2: soak temperature is 2400 °F (1315.56 °C), "
   + "but soak temperature must be from 20 °C to 1300 °C"
@@ -164,6 +163,7 @@ test "--rules lists the rules by number" with scenarios {
   with_tool(() => {
     lines = run_command("--rules").stdout.lines().map(line => "{line}")
     expect lines.size == 20
+    expect run_command("--rules").stdout.starts_with(required_listing)
     expect lines[8] == "rule 9: ramp rate must be from 0.25 °C/min to 15 °C/min"
     expect lines[17] == "rule 18: soak temperature above 1250 °C limits ramp rate to 2.5 °C/min"
 
@@ -202,23 +202,6 @@ const line_2 = ranges
   + "rule 30: {quartz}\n"
   + "rule 31: cooling between 1100 °C and 1300 °C limits ramp rate to 3 °C/min\n"
 
-// Each segment is a ramp in °C/min, a soak in °C and a hold in minutes.
-fn firing(segments: [(F64, F64, F64)]) -> Recipe {
-  Recipe {
-    segments: segments.map(((ramp, soak, hold)) => Segment {
-      ramp: set(ramp, :celsius_per_minute),
-      soak: set(soak, :celsius),
-      hold: set(hold, :minutes),
-    }),
-    speeds: [set(200.0, :rpm)],
-    additives: Additives {
-      ..stoneware().additives,
-      binder: set(1.0, :percent),
-      fiber: set(0.0, :percent),
-    },
-  }
-}
-
 fn with_plant(plant: Str, scene: fn()) {
   with_tool(() => {
     write_file("plant.txt", plant)
@@ -232,8 +215,7 @@ test "--rules lists rules 1 to 8, and then the plant's as they were written" wit
     + ranges.replace("\n", "\r\n")
     + "  # Quartz inversion\r\n\trule 30: {quartz}  \r\n{last}"
   with_plant(plant, () => {
-    required = run_command("--rules").stdout.lines()[..8].join("\n")
-    stdout = "{required}\n{ranges}rule 30: {quartz}\n{last}\n"
+    stdout = "{required_listing}{ranges}rule 30: {quartz}\n{last}\n"
     expect run_command("--plant plant.txt --rules") == CommandResult { stdout }
   })
 }
@@ -418,8 +400,7 @@ test "a plant's rules and an amendment's apply together, in order of number" wit
 test "--rules lists the amended rules, each as its own file wrote it" with scenarios {
   with_amendment(kiln_2, () => {
     (plant, own) = (works.lines(), kiln_2.lines())
-    required = run_command("--rules").stdout.lines()[..8].join("\n")
-    stdout = "{required}\n{plant[1]}\n{own[0]}\n{plant[2..9].join("\n")}\n"
+    stdout = "{required_listing}{plant[1]}\n{own[0]}\n{plant[2..9].join("\n")}\n"
       + "{own[1]}\n{own[2]}\n{plant[10]}\n"
     expect run_command("--rules --plant plant.txt --amend amend.txt") == CommandResult { stdout }
   })

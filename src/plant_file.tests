@@ -1,10 +1,8 @@
 import ./failures { failure_text }
 import ./rule_file { max_size }
 import ./rule_text { BadRule }
-import ./samples { ranges }
+import ./samples { ranges, required_listing }
 import ./wording
-
-const required = wording.list_rules(published.required)
 
 test "the built-in rules' listing reads back as the built-in rules" {
   expect parse(wording.list_rules(published.rules)) == published.rules
@@ -13,11 +11,11 @@ test "the built-in rules' listing reads back as the built-in rules" {
 test "rules 1 to 8 come first, whichever of them the file gives" {
   for chosen in 0..256 {
     var given = ""
-    for index, line in required.lines() {
+    for index, line in required_listing.lines() {
       if (chosen >> index) % 2 == 1 { given.add("{line}\n") }
     }
 
-    expect wording.list_rules(parse(given + ranges)) == required + ranges
+    expect wording.list_rules(parse(given + ranges)) == required_listing + ranges
   }
 }
 
@@ -98,7 +96,7 @@ test "a file that's cut at a line's end is read as a shorter one" {
 expect failure_text(() => parse("")) == "ramp rate has no range"
 
 test "a file is refused if its listing couldn't be given back" {
-  zeros = "0".repeat(max_size - required.size - ranges.size)
+  zeros = "0".repeat(max_size - required_listing.size - ranges.size)
   fitting = parse(ranges.replace("720 min", "{zeros}720 min"))
   expect wording.list_rules(fitting).size == max_size
   expect parse(wording.list_rules(fitting)) == fitting

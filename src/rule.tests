@@ -1,5 +1,4 @@
-import ./recipe { Segment }
-import ./samples { band, changed, limit_of, number_of, set, stoneware }
+import ./samples { band, changed, firing, limit_of, number_of, set, stoneware }
 
 // The segments or stages, from 1, at which a recipe breaks the condition.
 fn broken_at(condition: Condition, recipe: Recipe) -> List<Int> {
@@ -35,11 +34,7 @@ test "two kiln fields are only tied within one segment" {
 }
 
 // A kiln program that goes to each of these temperatures, in °C, at 5 °C/min.
-fn firing(soaks: [F64]) -> Recipe {
-  first = stoneware().segments[0]
-  segments = soaks.map(soak => Segment { ..first, soak: set(soak, :celsius) })
-  Recipe { ..stoneware(), segments }
-}
+fn soaking_at(soaks: [F64]) -> Recipe { firing(soaks.map(soak => (5.0, soak, 30.0))) }
 
 fn quartz(direction: Direction) -> Condition { band(direction, "550 °C", "1112 °F", "2 °C/min") }
 
@@ -54,7 +49,7 @@ test "a segment is limited if it moves the rule's way through any part of the ba
         now += 0.25
       }
 
-      recipe = firing([start, soak])
+      recipe = soaking_at([start, soak])
       expect broken_at(quartz(:heating), recipe).has(2) == (is_inside and soak > start)
       expect broken_at(quartz(:cooling), recipe).has(2) == (is_inside and soak < start)
     }
@@ -62,23 +57,23 @@ test "a segment is limited if it moves the rule's way through any part of the ba
 }
 
 test "the first segment starts at 20 °C" {
-  expect broken_at(band(:heating, "0 °C", "68 °F", "2 °C/min"), firing([100.0])) == []
-  expect broken_at(band(:heating, "0 °C", "68.0001 °F", "2 °C/min"), firing([100.0])) == [1]
-  expect broken_at(band(:cooling, "19.9999 °C", "30 °C", "2 °C/min"), firing([10.0])) == [1]
+  expect broken_at(band(:heating, "0 °C", "68 °F", "2 °C/min"), soaking_at([100.0])) == []
+  expect broken_at(band(:heating, "0 °C", "68.0001 °F", "2 °C/min"), soaking_at([100.0])) == [1]
+  expect broken_at(band(:cooling, "19.9999 °C", "30 °C", "2 °C/min"), soaking_at([10.0])) == [1]
 }
 
 test "a band's limit is itself allowed" {
-  expect broken_at(band(:heating, "550 °C", "600 °C", "0.15 °F/s"), firing([700.0])) == []
-  expect broken_at(band(:heating, "550 °C", "600 °C", "0.1499 °F/s"), firing([700.0])) == [1]
+  expect broken_at(band(:heating, "550 °C", "600 °C", "0.15 °F/s"), soaking_at([700.0])) == []
+  expect broken_at(band(:heating, "550 °C", "600 °C", "0.1499 °F/s"), soaking_at([700.0])) == [1]
 }
 
 test "the same soak in another unit neither heats nor cools" {
-  recipe = changed(firing([560.0, 560.0]), :soak, 1, set(1040.0, :fahrenheit))
+  recipe = changed(soaking_at([560.0, 560.0]), :soak, 1, set(1040.0, :fahrenheit))
   expect not broken_at(quartz(each(Direction.all)), recipe).has(2)
 }
 
 test "a start, soak or ramp that isn't a number breaks the rule, even far from the band" {
-  (rule, recipe) = (quartz(each(Direction.all)), firing([100.0, 100.0, 100.0]))
+  (rule, recipe) = (quartz(each(Direction.all)), soaking_at([100.0, 100.0, 100.0]))
   odd = each(F64.infinity(), -F64.infinity(), F64.nan())
   expect broken_at(rule, changed(recipe, :soak, 0, set(odd, :celsius))) == [1, 2]
   expect broken_at(rule, changed(recipe, :soak, 1, none)) == [2, 3]

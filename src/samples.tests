@@ -1,4 +1,5 @@
-// Recipes for the tests, and a writer of export files that shares no code with the reader.
+// Rules and recipes for the tests, and a writer of export files that shares no code with the
+// reader.
 import crc
 import half { F16 }
 import sim
@@ -6,6 +7,19 @@ import ./limit { Limit }
 import ./recipe { Additives, Field, Recipe, Segment }
 import ./rule { Band, Condition, Direction, RuleNumber }
 import ./units { Quantity, Setpoint, Unit }
+
+// Rules 1 to 8, as `--rules` prints them.
+pub const required_listing: Text = """
+  rule 1: ramp rate must be set
+  rule 2: soak temperature must be set
+  rule 3: hold time must be set
+  rule 4: mixer speed must be set
+  rule 5: deflocculant must be set
+  rule 6: binder must be set
+  rule 7: fiber must be set
+  rule 8: pore former must be set
+
+  """
 
 // The least that a plant's file can hold.
 pub const ranges: Text = """
@@ -59,6 +73,23 @@ pub fn stoneware() -> Recipe {
       binder: set(2.0, :percent),
       fiber: set(1.0, :percent),
       pore_former: set(0.0, :percent),
+    },
+  }
+}
+
+// Each segment is a ramp in °C/min, a soak in °C and a hold in minutes.
+pub fn firing(segments: [(F64, F64, F64)]) -> Recipe {
+  Recipe {
+    segments: segments.map(((ramp, soak, hold)) => Segment {
+      ramp: set(ramp, :celsius_per_minute),
+      soak: set(soak, :celsius),
+      hold: set(hold, :minutes),
+    }),
+    speeds: [set(200.0, :rpm)],
+    additives: Additives {
+      ..stoneware().additives,
+      binder: set(1.0, :percent),
+      fiber: set(0.0, :percent),
     },
   }
 }
