@@ -3,12 +3,14 @@ import codec
 import sim
 import system
 import server/scenarios { CommandResult, run_command, start_command, write_file }
-import ./samples { changed, export, firing, ranges, required_listing, set, stoneware }
+import ./samples { annealing, changed, export, firing, ranges, required_listing, set, stoneware }
 
 const too_hot = "rule 10, segment 2: soak temperature is 2400 °F (1315.56 °C), "
   + "but soak temperature must be from 20 °C to 1300 °C"
 
-fn with_tool(scene: fn()) {
+// Starts a machine that has four recipes: `good` passes, `hot` breaks rules 10 and 19, `blank` has
+// no pore former, and `cut` is damaged. A test writes any other file itself.
+fn with_recipes(scene: fn()) {
   scenarios.run(main, autostart: false, () => {
     hot = changed(stoneware(), :soak, 1, set(2400.0, :fahrenheit))
     write_file("good", export(stoneware()))
@@ -19,8 +21,13 @@ fn with_tool(scene: fn()) {
   })
 }
 
+// A run that checks nothing, and says why.
+fn refusal(message: Str) -> CommandResult {
+  CommandResult { exit_code: 2, stderr: "recipe-check: {message}\n" }
+}
+
 test "a good recipe passes, and a bad one gets its first violation alone" with scenarios {
-  with_tool(() => {
+  with_recipes(() => {
     expect run_command("good") == CommandResult { stdout: "good: ok\n" }
     expect run_command("hot good")
       == CommandResult { exit_code: 1, stdout: "hot: {too_hot}\ngood: ok\n" }
@@ -28,14 +35,14 @@ test "a good recipe passes, and a bad one gets its first violation alone" with s
 }
 
 test "a missing field is reported ahead of any other fault" with scenarios {
-  with_tool(() => {
+  with_recipes(() => {
     stdout = "blank: rule 8: pore former is missing, but pore former must be set\n"
     expect run_command("blank") == CommandResult { exit_code: 1, stdout }
   })
 }
 
 test "a file that can't be read doesn't hide the others" with scenarios {
-  with_tool(() => {
+  with_recipes(() => {
     stdout = "cut: unreadable: the file has 30 bytes, but its header needs 50\n"
       + "absent: unreadable: no such file or folder\n"
       + "hot: {too_hot}\n"
@@ -44,7 +51,7 @@ test "a file that can't be read doesn't hide the others" with scenarios {
 }
 
 test "a folder is checked to any depth, in order of name" with scenarios {
-  with_tool(() => {
+  with_recipes(() => {
     write_file("archive/b", export(stoneware()))
     write_file("archive/a/2019/x", export(changed(stoneware(), :soak, 1, set(2400.0, :fahrenheit))))
     write_file("archive/c.txt", "a note")
@@ -56,7 +63,7 @@ test "a folder is checked to any depth, in order of name" with scenarios {
 }
 
 test "every file below a folder is checked, whatever it's called" with scenarios {
-  with_tool(() => {
+  with_recipes(() => {
     names = ["-a", ".a", ".git/.a", ".git/a~", "B.RCP", "a b/_a", "a.bak", "a.tmp", "ü"]
     for name in reverse names { write_file("archive/{name}", export(stoneware())) }
     stdout = names.map(name => "archive/{name}: ok\n").join("")
@@ -88,7 +95,7 @@ test "any name can be read back from its line, and can't forge another" (bytes: 
 }
 
 test "a subfolder that can't be listed is reported, and the rest is checked" with scenarios {
-  with_tool(() => {
+  with_recipes(() => {
     write_file("archive/a", export(stoneware()))
     write_file("archive/locked/b", export(stoneware()))
     scenarios.main_host().edit_disk(disk => { disk.denied = ["archive/locked"] })
@@ -98,7 +105,7 @@ test "a subfolder that can't be listed is reported, and the rest is checked" wit
 }
 
 test "whichever disk call fails, no recipe passes unread or hides another" with scenarios {
-  with_tool(() => {
+  with_recipes(() => {
     write_file("archive/a", export(stoneware()))
     write_file("archive/b/c", export(changed(stoneware(), :soak, 1, set(2400.0, :fahrenheit))))
     write_file("archive/d", export(stoneware()))
@@ -131,7 +138,7 @@ fn with_failure(earlier: Str, name: Str, later: Str) -> CommandResult {
 }
 
 test "a run that's killed at a stalled file has printed every result before it" with scenarios {
-  with_tool(() => {
+  with_recipes(() => {
     write_file("archive/a", export(stoneware()))
     write_file("archive/b/c", export(stoneware()))
     (stalled, earlier) = each(
@@ -150,7 +157,7 @@ test "a run that's killed at a stalled file has printed every result before it" 
 }
 
 test "--all lists every violation, starting with the same one" with scenarios {
-  with_tool(() => {
+  with_recipes(() => {
     stdout = "hot: {too_hot}\n"
       + "hot: rule 19, stage 1: mixer speed is 700 rpm and fiber is 1 %, "
       + "but mixer speed above 600 rpm forbids fiber\n"
@@ -160,7 +167,7 @@ test "--all lists every violation, starting with the same one" with scenarios {
 }
 
 test "--rules lists the rules by number" with scenarios {
-  with_tool(() => {
+  with_recipes(() => {
     lines = run_command("--rules").stdout.lines().map(line => "{line}")
     expect lines.size == 20
     expect run_command("--rules").stdout.starts_with(required_listing)
@@ -173,21 +180,21 @@ test "--rules lists the rules by number" with scenarios {
 }
 
 test "naming no recipe is a mistake, and not a pass" with scenarios {
-  with_tool(() => {
+  with_recipes(() => {
     expect run_command("").exit_code == 2
     expect run_command("--help").stdout.contains("usage")
   })
 }
 
 test "-h beside a path prints the help, and ends with 0" with scenarios {
-  with_tool(() => {
+  with_recipes(() => {
     stdout = run_command("--help").stdout
     expect run_command(each("-h hot", "hot -h")) == CommandResult { stdout }
   })
 }
 
 test "a reader that goes away ends the tool with 141" with scenarios {
-  with_tool(() => {
+  with_recipes(() => {
     process = start_command("good")
     process.close_output()
     expect process.wait_for_exit(1m) == 141
@@ -202,27 +209,22 @@ const line_2 = ranges
   + "rule 30: {quartz}\n"
   + "rule 31: cooling between 1100 °C and 1300 °C limits ramp rate to 3 °C/min\n"
 
-fn with_plant(plant: Str, scene: fn()) {
-  with_tool(() => {
-    write_file("plant.txt", plant)
-    scene()
-  })
-}
-
 test "--rules lists rules 1 to 8, and then the plant's as they were written" with scenarios {
   last = "rule 999: soak temperature above 2012.50 °F limits ramp rate to 0.075 °F/s"
   plant = "\u{feff}# Line 2, revision C\r\nrule 3: hold time must be set\r\n\r\n"
     + ranges.replace("\n", "\r\n")
     + "  # Quartz inversion\r\n\trule 30: {quartz}  \r\n{last}"
-  with_plant(plant, () => {
+  with_recipes(() => {
+    write_file("plant.txt", plant)
     stdout = "{required_listing}{ranges}rule 30: {quartz}\n{last}\n"
     expect run_command("--plant plant.txt --rules") == CommandResult { stdout }
   })
 }
 
 test "a plant's rules replace the built-in ones, in a folder too" with scenarios {
-  with_plant(line_2, () => {
-    write_file("kilns/anneal", export(firing([(2.0, 560.0, 10.0), (0.125, 460.0, 12.0)])))
+  with_recipes(() => {
+    write_file("plant.txt", line_2)
+    write_file("kilns/anneal", export(annealing()))
     write_file("kilns/hot", export(firing([(2.0, 1100.0, 10.0), (2.0, 1310.0, 50.0)])))
     write_file("kilns/limit", export(firing([(2.0, 1100.0, 10.0), (6.0, 1300.0, 0.0)])))
     write_file("kilns/notes.txt", "not a recipe\n")
@@ -236,7 +238,8 @@ test "a plant's rules replace the built-in ones, in a folder too" with scenarios
 }
 
 test "heating through a band is limited, but not touching it or cooling" with scenarios {
-  with_plant(line_2, () => {
+  with_recipes(() => {
+    write_file("plant.txt", line_2)
     through = firing([(5.0, 500.0, 10.0), (3.0, 1030.0, 12.0)])
     write_file("through", export(changed(through, :soak, 0, set(932.0, :fahrenheit))))
     write_file("from-cold", export(firing([(12.0, 560.0, 16.0)])))
@@ -260,7 +263,8 @@ test "heating through a band is limited, but not touching it or cooling" with sc
 }
 
 test "--all lists each of a plant's rules at each step that breaks it" with scenarios {
-  with_plant(line_2, () => {
+  with_recipes(() => {
+    write_file("plant.txt", line_2)
     var crash = firing([(2.0, 1100.0, 10.0), (2.5, 1300.0, 10.0), (12.0, 900.0, 10.0)])
     crash.speeds.push(set(700.0, :rpm))
     crash.additives.binder = set(4.0, :percent)
@@ -278,7 +282,8 @@ test "--all lists each of a plant's rules at each step that breaks it" with scen
 }
 
 test "a missing soak comes first, and breaks a band on both sides of it" with scenarios {
-  with_plant("{ranges}rule 30: {quartz}\n", () => {
+  with_recipes(() => {
+    write_file("plant.txt", "{ranges}rule 30: {quartz}\n")
     recipe = firing([(1.0, 0.0, 10.0), (1.0, 900.0, 10.0)])
     write_file("blank", export(changed(recipe, :soak, 0, none)))
     stdout = "blank: rule 2, segment 1: soak temperature is missing, "
@@ -310,19 +315,19 @@ test "a bad plant's file checks nothing, and is named with its fault" with scena
     ),
   )
 
-  with_plant(plant, () => {
+  with_recipes(() => {
+    write_file("plant.txt", plant)
     expect run_command("--plant plant.txt {each("good", "--all good", "--rules")}")
-      == CommandResult { exit_code: 2, stderr: "recipe-check: plant.txt: {reason}\n" }
+      == refusal("plant.txt: {reason}")
   })
 }
 
 test "a plant's file that's absent or given twice checks nothing" with scenarios {
-  with_plant(ranges, () => {
-    expect run_command("--plant absent good")
-      == CommandResult { exit_code: 2, stderr: "recipe-check: absent: no such file or folder\n" }
-    stderr = "recipe-check: --plant was given twice (see --help)\n"
+  with_recipes(() => {
+    write_file("plant.txt", ranges)
+    expect run_command("--plant absent good") == refusal("absent: no such file or folder")
     expect run_command("--plant plant.txt --plant plant.txt good")
-      == CommandResult { exit_code: 2, stderr }
+      == refusal("--plant was given twice (see --help)")
     expect run_command("--all --all good") == CommandResult { stdout: "good: ok\n" }
   })
 }
@@ -349,17 +354,11 @@ const kiln_2 = """
 
   """
 
-fn with_amendment(text: Str, scene: fn()) {
-  with_plant(works, () => {
-    write_file("amend.txt", text)
-    write_file("anneal", export(firing([(2.0, 560.0, 10.0), (0.125, 460.0, 12.0)])))
-    scene()
-  })
-}
-
 test "an amendment replaces one built-in rule, and the others still apply" with scenarios {
   words = "ramp rate must be from 0.1 °C/min to 8 °C/min"
-  with_amendment("# Thick castings cool slowly\nrule 9: {words}\n", () => {
+  with_recipes(() => {
+    write_file("amend.txt", "# Thick castings cool slowly\nrule 9: {words}\n")
+    write_file("anneal", export(annealing()))
     write_file("fast", export(firing([(2.0, 100.0, 10.0), (10.0, 900.0, 96.0)])))
     write_file("hot", export(firing([(2.0, 900.0, 10.0), (2.0, 1310.0, 40.0)])))
     stdout = "anneal: ok\n"
@@ -372,7 +371,9 @@ test "an amendment replaces one built-in rule, and the others still apply" with 
 }
 
 test "a plant's rules and an amendment's apply together, in order of number" with scenarios {
-  with_amendment(kiln_2, () => {
+  with_recipes(() => {
+    write_file("plant.txt", works)
+    write_file("amend.txt", kiln_2)
     var rushed = firing([(2.0, 100.0, 10.0), (6.0, 1310.0, 48.0)])
     rushed.speeds = [set(700.0, :rpm)]
     rushed.additives.fiber = set(1.0, :percent)
@@ -398,7 +399,9 @@ test "a plant's rules and an amendment's apply together, in order of number" wit
 }
 
 test "--rules lists the amended rules, each as its own file wrote it" with scenarios {
-  with_amendment(kiln_2, () => {
+  with_recipes(() => {
+    write_file("plant.txt", works)
+    write_file("amend.txt", kiln_2)
     (plant, own) = (works.lines(), kiln_2.lines())
     stdout = "{required_listing}{plant[1]}\n{own[0]}\n{plant[2..9].join("\n")}\n"
       + "{own[1]}\n{own[2]}\n{plant[10]}\n"
@@ -410,16 +413,13 @@ test "an amendment can't knock out a rule that the plant adds under its number" 
   cooling = "rule 30: cooling between 500 °C and 1300 °C limits ramp rate to 3 °C/min"
   kiln = "# Kiln 2\nrule 10: soak temperature must be from 20 °C to 1200 °C\n"
     + "rule 30: heating between 550 °C and 600 °C limits ramp rate to 2 °C/min\n"
-  with_amendment(kiln, () => {
+  with_recipes(() => {
     write_file("plant.txt", "{ranges}{cooling}\n")
+    write_file("amend.txt", kiln)
     write_file("crash", export(firing([(2.0, 1100.0, 10.0), (12.0, 550.0, 100.0)])))
     expect run_command("--plant plant.txt --amend amend.txt crash")
-      == refusal("line 3: this isn't like the rule that it would replace, {cooling}")
+      == refusal("amend.txt: line 3: this isn't like the rule that it would replace, {cooling}")
   })
-}
-
-fn refusal(reason: Str) -> CommandResult {
-  CommandResult { exit_code: 2, stderr: "recipe-check: amend.txt: {reason}\n" }
 }
 
 test "a built-in rule can't be replaced by one of another kind or field" with scenarios {
@@ -434,9 +434,10 @@ test "a built-in rule can't be replaced by one of another kind or field" with sc
     ),
   )
 
-  with_amendment("{line}\n", () => {
+  with_recipes(() => {
+    write_file("amend.txt", "{line}\n")
     expect run_command("--amend amend.txt {each("good", "--rules")}")
-      == refusal("line 1: this isn't like the rule that it would replace, {lost}")
+      == refusal("amend.txt: line 1: this isn't like the rule that it would replace, {lost}")
   })
 }
 
@@ -445,7 +446,8 @@ test "a rule can be relaxed, and another added in its place" with scenarios {
   glazes = "# Crystal glazes\r\n"
     + "rule 17: soak temperature above 2012 °F limits ramp rate to 15 °C/min\r\n"
     + "rule 19: mixer speed above 600 rpm limits fiber to 1 %\r\nrule 30: {words}\r\n"
-  with_amendment(glazes, () => {
+  with_recipes(() => {
+    write_file("amend.txt", glazes)
     write_file("crystal", export(firing([(2.0, 1300.0, 10.0), (10.0, 1112.0, 96.0)])))
     write_file("climb", export(firing([(2.0, 900.0, 10.0), (10.0, 1112.0, 34.0)])))
     write_file("fiber", export(changed(stoneware(), :speed, 0, set(700.0, :rpm))))
@@ -457,7 +459,9 @@ test "a rule can be relaxed, and another added in its place" with scenarios {
 }
 
 test "an amendment with no rules leaves the reports as they were" with scenarios {
-  with_amendment("# Nothing yet\n\n", () => {
+  with_recipes(() => {
+    write_file("amend.txt", "# Nothing yet\n\n")
+    write_file("anneal", export(annealing()))
     recipe = firing([(20.0, 100.0, 96.0), (2.0, 900.0, 0.0)])
     write_file("no-hold", export(changed(recipe, :hold, 1, none)))
     stdout = "anneal: rule 9, segment 2: ramp rate is 0.125 °C/min, "
@@ -481,39 +485,41 @@ test "a bad amendment checks nothing, and is named with its fault" with scenario
     ),
   )
 
-  with_amendment(text, () => {
-    rest = each("anneal", "--all anneal", "--rules")
+  with_recipes(() => {
+    write_file("plant.txt", works)
+    write_file("amend.txt", text)
+    rest = each("good", "--all good", "--rules")
     expect run_command("--plant plant.txt --amend amend.txt {rest}")
-      == CommandResult { exit_code: 2, stderr: "recipe-check: amend.txt: {reason}\n" }
+      == refusal("amend.txt: {reason}")
   })
 }
 
 test "if both files are bad, the plant's is the one that's named" with scenarios {
-  with_amendment("rule 95: binder above 3 % limits ramp rate to 2 rpm\n", () => {
+  with_recipes(() => {
     write_file("plant.txt", works.replace("720 min", "12 h"))
-    stderr = "recipe-check: plant.txt: "
-      + "line 4: expected a space and then min or s after the limit's number\n"
-    expect run_command("--amend {each("amend.txt", "absent")} --plant plant.txt anneal")
-      == CommandResult { exit_code: 2, stderr }
+    write_file("amend.txt", "rule 95: binder above 3 % limits ramp rate to 2 rpm\n")
+    reason = "line 4: expected a space and then min or s after the limit's number"
+    expect run_command("--amend {each("amend.txt", "absent")} --plant plant.txt good")
+      == refusal("plant.txt: {reason}")
   })
 }
 
 test "an amendment can't make up for a range that the plant's file lacks" with scenarios {
   fiber = "rule 70: fiber must be from 0 % to 3 %\n"
-  with_amendment(fiber, () => {
+  with_recipes(() => {
     write_file("plant.txt", works.replace(fiber, ""))
+    write_file("amend.txt", fiber)
     expect run_command("--plant plant.txt --amend amend.txt good")
-      == CommandResult { exit_code: 2, stderr: "recipe-check: plant.txt: fiber has no range\n" }
+      == refusal("plant.txt: fiber has no range")
   })
 }
 
 test "an amendment that's absent or given twice checks nothing" with scenarios {
-  with_amendment(kiln_2, () => {
-    expect run_command("--amend absent good")
-      == CommandResult { exit_code: 2, stderr: "recipe-check: absent: no such file or folder\n" }
-    stderr = "recipe-check: --amend was given twice (see --help)\n"
+  with_recipes(() => {
+    write_file("amend.txt", kiln_2)
+    expect run_command("--amend absent good") == refusal("absent: no such file or folder")
     expect run_command("--amend amend.txt --amend amend.txt good")
-      == CommandResult { exit_code: 2, stderr }
+      == refusal("--amend was given twice (see --help)")
   })
 }
 
@@ -521,30 +527,33 @@ const cooler = "rule 10: soak temperature must be from 20 °C to 1200 °C"
 const stray_break = "lines must end with a line feed, but this one holds another kind of line break"
 
 test "a rule that's parted from a comment by a carriage return isn't lost" with scenarios {
-  with_amendment("# Kiln 2\r{cooler}\r", () => {
-    expect run_command("--amend amend.txt good") == refusal("line 1: {stray_break}")
+  with_recipes(() => {
+    write_file("amend.txt", "# Kiln 2\r{cooler}\r")
+    expect run_command("--amend amend.txt good") == refusal("amend.txt: line 1: {stray_break}")
   })
 }
 
 test "a plant's rule that's parted from a comment by U+2028 isn't lost" with scenarios {
   interlock = "rule 17: soak temperature above 1100 °C limits ramp rate to 5 °C/min"
-  with_plant("{ranges}# Interlocks\u{2028}{interlock}\n", () => {
+  with_recipes(() => {
+    write_file("plant.txt", "{ranges}# Interlocks\u{2028}{interlock}\n")
     write_file("rushed", export(firing([(2.0, 900.0, 10.0), (10.0, 1112.0, 34.0)])))
-    expect run_command("--plant plant.txt rushed")
-      == CommandResult { exit_code: 2, stderr: "recipe-check: plant.txt: line 9: {stray_break}\n" }
+    expect run_command("--plant plant.txt rushed") == refusal("plant.txt: line 9: {stray_break}")
   })
 }
 
 test "an amendment of no bytes checks nothing" with scenarios {
-  with_amendment("", () => {
+  with_recipes(() => {
+    write_file("amend.txt", "")
     expect run_command("--amend amend.txt {each("good", "--rules")}")
-      == refusal("it's empty, with neither a rule nor a comment")
+      == refusal("amend.txt: it's empty, with neither a rule nor a comment")
   })
 }
 
 test "the limit that allows a typed 12.2 % still refuses the next value" with scenarios {
   words = "pore former must be from 0 % to 12.2032 %"
-  with_amendment("rule 16: {words}\n", () => {
+  with_recipes(() => {
+    write_file("amend.txt", "rule 16: {words}\n")
     write_file("typed", export(changed(stoneware(), :pore_former, 0, set(12.2, :percent))))
     write_file("next", export(changed(stoneware(), :pore_former, 0, set(12.21, :percent))))
     stdout = "typed: ok\nnext: rule 16: pore former is 12.2109 %, but {words}\n"
@@ -558,8 +567,9 @@ test "a limit with no space before its unit is told so" with scenarios {
     ("rule 15: fiber must be from 0 % to 1%", "%"),
   )
 
-  with_amendment("{line}\n", () => {
+  with_recipes(() => {
+    write_file("amend.txt", "{line}\n")
     expect run_command("--amend amend.txt good")
-      == refusal("line 1: expected a space and then {units} after the limit's number")
+      == refusal("amend.txt: line 1: expected a space and then {units} after the limit's number")
   })
 }

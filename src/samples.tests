@@ -94,6 +94,9 @@ pub fn firing(segments: [(F64, F64, F64)]) -> Recipe {
   }
 }
 
+// It cools more slowly than the built-in rule 9 allows.
+pub fn annealing() -> Recipe { firing([(2.0, 560.0, 10.0), (0.125, 460.0, 12.0)]) }
+
 pub fn changed(take recipe: Recipe, field: Field, step: Int, to: Setpoint?) -> Recipe {
   match field {
     :ramp => recipe.segments[step].ramp = to
