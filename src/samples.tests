@@ -34,6 +34,30 @@ pub const ranges: Text = """
 
   """
 
+// A plant's file whose numbers have gaps.
+pub const works: Text = """
+  # Works rules
+  rule 10: ramp rate must be from 0.25 °C/min to 10 °C/min
+  rule 20: soak temperature must be from 20 °C to 1300 °C
+  rule 30: hold time must be from 0 min to 720 min
+  rule 40: mixer speed must be from 10 rpm to 1500 rpm
+  rule 50: deflocculant must be from 0 % to 1 %
+  rule 60: binder must be from 0 % to 5 %
+  rule 70: fiber must be from 0 % to 3 %
+  rule 80: pore former must be from 0 % to 20 %
+  rule 90: soak temperature above 1100 °C limits ramp rate to 5 °C/min
+  rule 200: mixer speed above 600 rpm forbids fiber
+
+  """
+
+// An amendment to `works`, which replaces rule 90 and adds two rules.
+pub const kiln_2: Text = """
+  rule 15: heating between 550 °C and 600 °C limits ramp rate to 2 °C/min
+  rule 090: soak temperature above 2012 °F limits ramp rate to 3 °C/min
+  rule 100: binder above 0.5 % limits ramp rate to 4 °C/min
+
+  """
+
 pub fn set(value: F64, unit: Unit) -> Setpoint { Setpoint { value: F16.from_f64(value), unit } }
 
 pub fn limit_of(text: Str) -> Limit {
