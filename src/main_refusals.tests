@@ -4,6 +4,7 @@ import ./main { with_recipes }
 import ./samples { export, firing, kiln_2, ranges, works }
 
 const cooler = "rule 10: soak temperature must be from 20 °C to 1200 °C"
+const unlike_17 = "rule 017: binder above 3 % limits ramp rate to 2 °C/min"
 const stray_break = "lines must end with a line feed, but this one holds another kind of line break"
 
 // A run that checks nothing, and says why.
@@ -26,8 +27,9 @@ test "a plant's file that's absent or given twice checks nothing" with scenarios
 test "an amendment that's absent or given twice checks nothing" with scenarios {
   with_recipes(() => {
     write_file("amend.txt", kiln_2)
+    write_file("glass.txt", "# Nothing yet\n")
     expect run_command("--amend absent good") == refusal("absent: no such file or folder")
-    expect run_command("--amend amend.txt --amend amend.txt good")
+    expect run_command("--amend amend.txt --amend {each("amend.txt", "glass.txt")} good")
       == refusal("--amend was given twice (see --help)")
   })
 }
@@ -136,6 +138,26 @@ test "a built-in rule can't be replaced by one of another kind or field" with sc
     write_file("amend.txt", "{line}\n")
     expect run_command("--amend amend.txt {each("good", "--rules")}")
       == refusal("amend.txt: line 1: this isn't like the rule that it would replace, {lost}")
+  })
+}
+
+test "the first unlike rule is named by its own line, whatever comes before it" with scenarios {
+  text = "\u{feff}# {unlike_17}\r\nrule 3: hold time must be set\r\n\r\n{cooler}\n\n"
+    + "\t {unlike_17} \r\nrule 18: heating between 550 °C and 600 °C limits ramp rate to 2 °C/min\n"
+  lost = "rule 17: soak temperature above 1100 °C limits ramp rate to 5 °C/min"
+  with_recipes(() => {
+    write_file("amend.txt", text)
+    expect run_command("--amend amend.txt good")
+      == refusal("amend.txt: line 6: this isn't like the rule that it would replace, {lost}")
+  })
+}
+
+test "a badly written line is named ahead of an earlier unlike rule" with scenarios {
+  text = "{unlike_17}\n# The mixer\nrule 30: mixer speed above 600 rpm forbids fibre\n"
+  with_recipes(() => {
+    write_file("amend.txt", text)
+    expect run_command("--amend amend.txt good")
+      == refusal("amend.txt: line 3: this names a field that a recipe doesn't have")
   })
 }
 

@@ -122,6 +122,24 @@ test "an amendment replaces one built-in rule, and the others still apply" with 
   })
 }
 
+test "a second range applies beside the first, and two additives name no step" with scenarios {
+  (forbids, hold) = ("binder above 00.50 % forbids pore former", "must be from 600 s to 90 min")
+  with_recipes(() => {
+    write_file("amend.txt", "rule 21: {forbids}\nrule 22: hold time {hold}\n")
+    var body =
+      firing([(2.0, 550.0, 5.0), (2.0, 900.0, 1030.0), (2.0, 900.0, 10.0), (2.0, 100.0, 10.0)])
+    body.speeds.push(set(200.0, :rpm))
+    body.additives.pore_former = set(4.0, :percent)
+    write_file("body", export(body))
+    stdout = "body: rule 11, segment 2: hold time is 1030 min, "
+      + "but hold time must be from 0 min to 720 min\n"
+      + "body: rule 21: binder is 1 % and pore former is 4 %, but {forbids}\n"
+      + "body: rule 22, segment 1: hold time is 5 min, but hold time {hold}\n"
+      + "body: rule 22, segment 2: hold time is 1030 min, but hold time {hold}\n"
+    expect run_command("--all --amend amend.txt body") == CommandResult { exit_code: 1, stdout }
+  })
+}
+
 test "an amendment with no rules leaves the reports as they were" with scenarios {
   with_recipes(() => {
     write_file("amend.txt", "# Nothing yet\n\n")
