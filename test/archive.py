@@ -14,31 +14,36 @@ import subprocess
 import zlib
 from fractions import Fraction
 
-# For each unit's code: (its symbol, its size in the working unit, its reading at that one's zero).
+# `size` is one of it in the working unit, and `zero` is its reading at that unit's zero.
+Unit = collections.namedtuple("Unit", "symbol size zero")
+
+# Each unit, by its code in an export.
 UNITS = {
-    1: ("°C", 1, 0),
-    2: ("°F", Fraction(5, 9), 32),
-    3: ("min", 1, 0),
-    4: ("s", Fraction(1, 60), 0),
-    5: ("°C/min", 1, 0),
-    6: ("°F/min", Fraction(5, 9), 0),
-    7: ("°C/s", 60, 0),
-    8: ("°F/s", Fraction(300, 9), 0),
-    9: ("rpm", 1, 0),
-    10: ("%", 1, 0),
+    1: Unit("°C", 1, 0),
+    2: Unit("°F", Fraction(5, 9), 32),
+    3: Unit("min", 1, 0),
+    4: Unit("s", Fraction(1, 60), 0),
+    5: Unit("°C/min", 1, 0),
+    6: Unit("°F/min", Fraction(5, 9), 0),
+    7: Unit("°C/s", 60, 0),
+    8: Unit("°F/s", Fraction(300, 9), 0),
+    9: Unit("rpm", 1, 0),
+    10: Unit("%", 1, 0),
 }
 
-# For each field: (its part, its units, its range, and the thresholds of interlocks inside that).
-# The working unit is the first.
+# `codes` are a field's units, and `working_code` is its working unit. `low` and `high` are its
+# built-in range, and `thresholds` are the built-in interlocks' limits inside that.
+Field = collections.namedtuple("Field", "part codes working_code low high thresholds")
+
 FIELDS = {
-    "ramp rate": ("segment", [5, 6, 7, 8], (0.25, 15), [2.5, 5]),
-    "soak temperature": ("segment", [1, 2], (20, 1300), [1100, 1250]),
-    "hold time": ("segment", [3, 4], (0, 720), []),
-    "mixer speed": ("stage", [9], (10, 1500), [600, 900]),
-    "deflocculant": ("batch", [10], (0, 1), []),
-    "binder": ("batch", [10], (0, 5), []),
-    "fiber": ("batch", [10], (0, 3), []),
-    "pore former": ("batch", [10], (0, 20), []),
+    "ramp rate": Field("segment", [5, 6, 7, 8], 5, 0.25, 15, [2.5, 5]),
+    "soak temperature": Field("segment", [1, 2], 1, 20, 1300, [1100, 1250]),
+    "hold time": Field("segment", [3, 4], 3, 0, 720, []),
+    "mixer speed": Field("stage", [9], 9, 10, 1500, [600, 900]),
+    "deflocculant": Field("batch", [10], 10, 0, 1, []),
+    "binder": Field("batch", [10], 10, 0, 5, []),
+    "fiber": Field("batch", [10], 10, 0, 3, []),
+    "pore former": Field("batch", [10], 10, 0, 20, []),
 }
 INTERLOCKS = [
     ("soak temperature", 1100, "ramp rate", 5), ("soak temperature", 1250, "ramp rate", 2.5),
@@ -47,23 +52,29 @@ INTERLOCKS = [
 SIX_DIGITS = decimal.Context(prec=6, rounding=decimal.ROUND_HALF_UP)
 
 
+def any_value(field, is_on_a_limit):
+    """Returns a value in the field's built-in range, in its working unit."""
+    low, high = FIELDS[field].low, FIELDS[field].high
+    if is_on_a_limit:
+        return random.choice([low, high] + FIELDS[field].thresholds)
+    return random.uniform(low, high)
+
+
 def any_slot(field):
     """Returns (unit code, bits), often on a limit or right beside one."""
-    _, codes, (low, high), thresholds = FIELDS[field]
-    code, luck = random.choice(codes), random.random()
+    code, luck = random.choice(FIELDS[field].codes), random.random()
     if luck < 0.01:
         return 0, random.randrange(0x10000)
     if luck < 0.03:
         return code, random.choice([0x7C00, 0xFC00, 0x7E00, 0x8000, random.randrange(0x10000)])
-    value = random.choice([low, high] + thresholds) if luck < 0.4 else random.uniform(low, high)
-    _, size, zero = UNITS[code]
-    (bits,) = struct.unpack("<H", struct.pack("<e", value / size + zero))
+    value, unit = any_value(field, is_on_a_limit=luck < 0.4), UNITS[code]
+    (bits,) = struct.unpack("<H", struct.pack("<e", value / unit.size + unit.zero))
     return code, max(bits + random.choice([-1, 0, 0, 1]), 0)
 
 
 def any_recipe(segments, stages):
     steps = {"segment": segments, "stage": stages, "batch": 1}
-    return {field: [any_slot(field) for _ in range(steps[FIELDS[field][0]])] for field in FIELDS}
+    return {field: [any_slot(field) for _ in range(steps[FIELDS[field].part])] for field in FIELDS}
 
 
 def save(path, recipe):
@@ -79,22 +90,21 @@ def stored(bits):
     return struct.unpack("<e", struct.pack("<H", bits))[0]
 
 
+def converted(number, code):
+    return (Fraction(number) - UNITS[code].zero) * UNITS[code].size
+
+
 @functools.cache
 def working(code, bits):
     if code == 0 or not math.isfinite(stored(bits)):
         return None
-    _, size, zero = UNITS[code]
-    return (Fraction(stored(bits)) - zero) * size
+    return converted(stored(bits), code)
 
 
 @functools.cache
 def amount(number, code):
     digits = SIX_DIGITS.create_decimal(float(number) or 0).normalize()  # -0 is shown as 0.
-    return f"{digits:f} {UNITS[code][0]}"
-
-
-def limit(field, number):
-    return amount(number, FIELDS[field][1][0])
+    return f"{digits:f} {UNITS[code].symbol}"
 
 
 def shown(field, code, bits):
@@ -102,24 +112,25 @@ def shown(field, code, bits):
         return "missing"
     if working(code, bits) is None:
         return "not a number" if math.isnan(stored(bits)) else "infinite"
-    if code == FIELDS[field][1][0]:
+    working_code = FIELDS[field].working_code
+    if code == working_code:
         return amount(stored(bits), code)
-    return f"{amount(stored(bits), code)} ({limit(field, working(code, bits))})"
+    return f"{amount(stored(bits), code)} ({amount(working(code, bits), working_code)})"
 
 
-# `fields` are the ones that a rule reads, and `test` is given one step's slots for them.
-Rule = collections.namedtuple("Rule", "fields words test")
+# `kind` is "required", "range", "interlock", "heating" or "cooling". `fields` are the ones that the
+# rule reads, and `test` is given one step's slots for them.
+Rule = collections.namedtuple("Rule", "kind fields words test")
 Limit = collections.namedtuple("Limit", "words value")
 START = "start temperature"
 
 
 def written(digits, code):
-    symbol, size, zero = UNITS[code]
-    return Limit(f"{digits} {symbol}", (Fraction(digits) - zero) * size)
+    return Limit(f"{digits} {UNITS[code].symbol}", converted(digits, code))
 
 
 def built_in(field, number):
-    return written(str(number), FIELDS[field][1][0])
+    return written(str(number), FIELDS[field].working_code)
 
 
 def on_numbers(test):
@@ -131,12 +142,12 @@ def on_numbers(test):
 
 
 def required_rule(field):
-    return Rule([field], f"{field} must be set", lambda slot: slot[0] != 0)
+    return Rule("required", [field], f"{field} must be set", lambda slot: slot[0] != 0)
 
 
 def range_rule(field, low, high):
     words = f"{field} must be from {low.words} to {high.words}"
-    return Rule([field], words, on_numbers(lambda value: low.value <= value <= high.value))
+    return Rule("range", [field], words, on_numbers(lambda value: low.value <= value <= high.value))
 
 
 def interlock_rule(trigger, above, limited, at_most):
@@ -144,7 +155,7 @@ def interlock_rule(trigger, above, limited, at_most):
     effect = f"limits {limited} to {at_most.words}" if at_most else f"forbids {limited}"
     most = at_most.value if at_most else 0
     test = on_numbers(lambda a, b: a <= above.value or b <= most)
-    return Rule([trigger, limited], f"{trigger} above {above.words} {effect}", test)
+    return Rule("interlock", [trigger, limited], f"{trigger} above {above.words} {effect}", test)
 
 
 def band_rule(direction, low, high, at_most):
@@ -154,12 +165,13 @@ def band_rule(direction, low, high, at_most):
         return not (is_this_way and overlap > 0 and ramp > at_most.value)
 
     words = f"{direction} between {low.words} and {high.words} limits ramp rate to {at_most.words}"
-    return Rule([START, "soak temperature", "ramp rate"], words, on_numbers(test))
+    return Rule(direction, [START, "soak temperature", "ramp rate"], words, on_numbers(test))
 
 
 REQUIRED = list(enumerate(map(required_rule, FIELDS), 1))
 RULES = REQUIRED + list(enumerate([
-    *(range_rule(field, *(built_in(field, end) for end in FIELDS[field][2])) for field in FIELDS),
+    *(range_rule(name, built_in(name, field.low), built_in(name, field.high))
+      for name, field in FIELDS.items()),
     *(interlock_rule(a, built_in(a, above), b, built_in(b, most) if most else None)
       for a, above, b, most in INTERLOCKS),
 ], 9))
@@ -172,32 +184,30 @@ def source(field):
 def slot_at(recipe, field, step):
     if field == START:
         return recipe["soak temperature"][step - 1] if step else (1, 0x4D00)  # 20 °C
-    return recipe[field][0 if FIELDS[field][0] == "batch" else step]
+    return recipe[field][0 if FIELDS[field].part == "batch" else step]
 
 
 def violations(recipe, rules):
     """Returns the lines that a full pass should print, without the file's name."""
     lines = []
-    for number, (fields, words, test) in rules:
-        stepped = [source(field) for field in fields if FIELDS[source(field)][0] != "batch"]
+    for number, rule in rules:
+        stepped = [source(field) for field in rule.fields if FIELDS[source(field)].part != "batch"]
         for step in range(len(recipe[stepped[0]]) if stepped else 1):
-            slots = [slot_at(recipe, field, step) for field in fields]
-            if not test(*slots):
-                place = f", {FIELDS[stepped[0]][0]} {step + 1}" if stepped else ""
+            slots = [slot_at(recipe, field, step) for field in rule.fields]
+            if not rule.test(*slots):
+                place = f", {FIELDS[stepped[0]].part} {step + 1}" if stepped else ""
                 *earlier, last = [f"{field} is {shown(source(field), *slot)}"
-                                  for field, slot in zip(fields, slots)]
+                                  for field, slot in zip(rule.fields, slots)]
                 values = f"{', '.join(earlier)} and {last}" if earlier else last
-                lines.append(f"rule {number}{place}: {values}, but {words}")
+                lines.append(f"rule {number}{place}: {values}, but {rule.words}")
     return lines
 
 
 def any_limit(field):
     """Returns a limit in any unit, often on or beside a value that the recipes use."""
-    _, codes, (low, high), thresholds = FIELDS[field]
-    code, luck = random.choice(codes), random.random()
-    _, size, zero = UNITS[code]
-    value = random.choice([low, high] + thresholds) if luck < 0.6 else random.uniform(low, high)
-    steps = round((Fraction(value) / size + zero) * 10_000) + random.choice([-1, 0, 0, 1])
+    code, luck = random.choice(FIELDS[field].codes), random.random()
+    value, unit = any_value(field, is_on_a_limit=luck < 0.6), UNITS[code]
+    steps = round((Fraction(value) / unit.size + unit.zero) * 10_000) + random.choice([-1, 0, 0, 1])
     steps = random.choice([0, 655_040_000]) if luck > 0.95 else max(steps, 0)
     digits = f"{steps // 10_000}.{steps % 10_000:04}"
     return written(random.choice([digits, digits.rstrip("0").rstrip("."), "0" + digits]), code)
@@ -208,7 +218,7 @@ def any_ends(field):
 
 
 def any_interlock(a, b):
-    is_forbidden = FIELDS[b][0] == "batch" and random.random() < 0.3
+    is_forbidden = FIELDS[b].part == "batch" and random.random() < 0.3
     return interlock_rule(a, any_limit(a), b, None if is_forbidden else any_limit(b))
 
 
@@ -221,33 +231,32 @@ def any_rule():
             return range_rule(a, *any_ends(a))
         if luck < 0.5 and low.value < high.value:
             return band_rule(random.choice(["heating", "cooling"]), low, high, any_limit("ramp rate"))
-        if {FIELDS[a][0], FIELDS[b][0]} != {"segment", "stage"}:
+        if {FIELDS[a].part, FIELDS[b].part} != {"segment", "stage"}:
             return any_interlock(a, b)
 
 
 def any_plant(count):
     """Returns that many rules of a plant's own. Each field has a wide range, so some recipes pass."""
-    rules = [range_rule(field, built_in(field, 0), written("65504", random.choice(codes)))
-             for field, (_, codes, _, _) in FIELDS.items()]
+    rules = [range_rule(name, built_in(name, 0), written("65504", random.choice(field.codes)))
+             for name, field in FIELDS.items()]
     rules += [any_rule() for _ in range(count - len(rules))]
     random.shuffle(rules)
     return list(zip(sorted(random.sample(range(9, 1000), count)), rules))
 
 
-def subject(rule):
-    """Like rules read the same fields in the same order, and heating isn't like cooling."""
-    return rule.fields, rule.words.startswith("heating")
+def are_alike(a, b):
+    return a.kind == b.kind and a.fields == b.fields
 
 
 def any_like(rule):
-    if len(rule.fields) == 1:
+    if rule.kind == "range":
         return range_rule(*rule.fields, *any_ends(*rule.fields))
-    if len(rule.fields) == 2:
+    if rule.kind == "interlock":
         return any_interlock(*rule.fields)
     while True:
         low, high = any_ends("soak temperature")
         if low.value < high.value:
-            return band_rule(rule.words.split()[0], low, high, any_limit("ramp rate"))
+            return band_rule(rule.kind, low, high, any_limit("ramp rate"))
 
 
 def any_amendment(earlier, count):
@@ -272,7 +281,7 @@ def fault(earlier, amendment):
         return "it's empty, with neither a rule nor a comment"
     for line, (number, rule) in enumerate(amendment, 1):
         lost = dict(earlier).get(int(number))
-        if lost and subject(lost) != subject(rule):
+        if lost and not are_alike(lost, rule):
             return (f"line {line}: this isn't like the rule that it would replace, "
                     f"rule {int(number)}: {lost.words}")
 
