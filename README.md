@@ -28,7 +28,7 @@ checks nothing and ends with 0, even beside a path.
 
 An archive of 20,000 recipes took 0.2 s. The built-in rules are in src/published.stet, and the export
 format is at the top of src/panel_file.stet. To change a built-in rule, change src/safety.stet and
-test/archive.py to match. If that renumbers the rules, src/proofs/safety.stet may need it too.
+test/model.py to match. If that renumbers the rules, src/proofs/safety.stet may need it too.
 
 ## A plant's own rules
 
