@@ -1,12 +1,12 @@
 // Amends a list of rules by a file that's written like a plant's, but has only the rules that
 // differ.
 import ./blanks
-import ./meaning
 import ./published
 import ./recipe { Field }
 import ./rule { Rule }
 import ./rule_file { BadLine, Entry, has_every_line, is_own_rule, lines_of }
 import ./rule_list { are_well_formed, has_every_range }
+import ./spelling
 import ./wording
 
 must only panic explicitly
@@ -55,7 +55,7 @@ pub fn apply(earlier: [Rule], bytes: [u8]) -> List<Rule> fails BadLine | BadAmen
   // No rule is made up.
   claim if succeeds {
     every rule in result {
-      earlier.has(rule) or lines_of(bytes).has(meaning.line_of(rule))
+      earlier.has(rule) or lines_of(bytes).has(spelling.line_of(rule))
     }
   }
 
@@ -131,6 +131,6 @@ spec fn has_every_like(rules: [Rule], earlier: [Rule]) -> Bool {
 // One of the lines is now the rule that has this one's number.
 pub spec fn is_replaced(rule: Rule, rules: [Rule], lines: [[u8]]) -> Bool {
   any other in rules {
-    other.number.value == rule.number.value and lines.has(meaning.line_of(other))
+    other.number.value == rule.number.value and lines.has(spelling.line_of(other))
   }
 }

@@ -1,11 +1,11 @@
 // Reads a plant's file, whose rules take the place of the built-in ranges and interlocks.
 import ./blanks
-import ./meaning
 import ./published
 import ./recipe { Field }
 import ./rule { Rule }
 import ./rule_file { BadLine, has_every_line, lines_of }
 import ./rule_list { are_well_formed, has_every_range }
+import ./spelling
 
 must only panic explicitly
 
@@ -31,7 +31,7 @@ pub fn parse(bytes: [u8]) -> List<Rule> fails BadLine | BadPlant {
 
   // No rule is made up.
   claim if succeeds {
-    every i in 8..result.size { lines_of(bytes).has(meaning.line_of(result[i])) }
+    every i in 8..result.size { lines_of(bytes).has(spelling.line_of(result[i])) }
   }
 
   entries = rule_file.read_entries(rule_file.split_lines(bytes))

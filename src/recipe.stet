@@ -79,3 +79,22 @@ pub fn Reading.of(stored: Setpoint?) -> Reading {
   working = setpoint.to_working() else return :not_finite(setpoint)
   :number(working)
 }
+
+// Each field is blank, or is in a unit that suits it.
+pub spec fn has_fitting_units(recipe: Recipe) -> Bool {
+  every segment in recipe.segments {
+    measures(segment.ramp, :ramp)
+      and measures(segment.soak, :temperature)
+      and measures(segment.hold, :time)
+  }
+    and every speed in recipe.speeds { measures(speed, :speed) }
+    and measures(recipe.additives.deflocculant, :ratio)
+    and measures(recipe.additives.binder, :ratio)
+    and measures(recipe.additives.fiber, :ratio)
+    and measures(recipe.additives.pore_former, :ratio)
+}
+
+pub spec fn measures(field: Setpoint?, quantity: Quantity) -> Bool {
+  setpoint = field else return true
+  setpoint.unit.quantity == quantity
+}

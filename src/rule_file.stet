@@ -1,9 +1,10 @@
 // Reads the lines of a file of rules, which is either a plant's file or an amendment. README.md
 // describes the format.
-import ./meaning
+import ./allowed
 import ./published
 import ./rule { Rule }
 import ./rule_text
+import ./spelling
 
 must only panic explicitly
 
@@ -79,12 +80,12 @@ spec fn are_entries_of(entries: [Entry], lines: [[u8]]) -> Bool {
   are_in_order(entries)
     and every entry in entries {
       1 <= entry.line_number <= lines.size
-        and lines[entry.line_number - 1] == meaning.line_of(entry.rule)
+        and lines[entry.line_number - 1] == spelling.line_of(entry.rule)
     }
     and every line in lines {
       is_ignored(line)
-        or any entry in entries { meaning.line_of(entry.rule) == line }
-        or any rule in published.required { meaning.line_of(rule) == line }
+        or any entry in entries { spelling.line_of(entry.rule) == line }
+        or any rule in published.required { spelling.line_of(rule) == line }
     }
 }
 
@@ -96,13 +97,13 @@ pub spec fn are_in_order(entries: [Entry]) -> Bool {
 
 // A file's own rules are allowed, and come after rules 1 to 8.
 pub spec fn is_own_rule(rule: Rule) -> Bool {
-  meaning.is_allowed(rule.condition) and 9 <= rule.number.value <= 999
+  allowed.is_allowed(rule.condition) and 9 <= rule.number.value <= 999
 }
 
 // Each line that isn't ignored is one of the rules, word for word.
 pub spec fn has_every_line(rules: [Rule], lines: [[u8]]) -> Bool {
   every line in lines {
-    is_ignored(line) or any rule in rules { meaning.line_of(rule) == line }
+    is_ignored(line) or any rule in rules { spelling.line_of(rule) == line }
   }
 }
 

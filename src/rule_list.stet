@@ -1,5 +1,5 @@
 // What any list of rules must be, whether it comes from a plant's file or has been amended.
-import ./meaning
+import ./allowed
 import ./published
 import ./recipe { Field }
 import ./rule { Rule }
@@ -30,7 +30,7 @@ pub spec fn are_well_formed(rules: [Rule]) -> Bool {
   rules.size >= 8
     and rules[..8] == published.required
     and every rule in rules {
-      meaning.is_allowed(rule.condition) and rule.number.value <= 999
+      allowed.is_allowed(rule.condition) and rule.number.value <= 999
     }
     and every j in 0..rules.size {
       every i in 0..j { rules[i].number.value < rules[j].number.value }

@@ -1,9 +1,10 @@
 // Reads one rule from its line in a plant's file. It's the reverse of `wording.describe_rule`.
+import ./allowed
 import ./limit { BadLimit, Limit }
-import ./meaning
 import ./published
 import ./recipe { Field }
 import ./rule { Band, Condition, Direction, Interlock, Restriction, Rule, RuleNumber, can_tie }
+import ./spelling
 import ./wording
 
 must only panic explicitly
@@ -27,8 +28,8 @@ BadRule is Shown {
 
 pub fn read(line: Str) -> Rule fails BadRule | BadLimit {
   // No part of the line is passed over or changed.
-  claim if succeeds { meaning.line_of(result) == line }
-  claim if succeeds { meaning.is_allowed(result.condition) }
+  claim if succeeds { spelling.line_of(result) == line }
+  claim if succeeds { allowed.is_allowed(result.condition) }
   claim if succeeds { 1 <= result.number.value <= 999 }
   claim if succeeds and result.number.value <= 8 {
     result == published.required[result.number.value - 1]
@@ -47,7 +48,7 @@ pub fn read(line: Str) -> Rule fails BadRule | BadLimit {
 
 fn read_condition(words: Str) -> Condition fails BadRule | BadLimit {
   claim if succeeds {
-    meaning.words_of(result) == words and meaning.is_allowed(result)
+    spelling.words_of(result) == words and allowed.is_allowed(result)
   }
 
   if words.cut_text(" must be from ") is (label, some(ends)) { return read_range(label, ends) }
@@ -58,8 +59,8 @@ fn read_condition(words: Str) -> Condition fails BadRule | BadLimit {
 
 // `ends` is as in "68 °F to 1300 °C".
 fn read_range(label: Str, ends: Str) -> Condition fails BadRule | BadLimit {
-  claim if succeeds { meaning.words_of(result) == label + " must be from " + ends }
-  claim if succeeds { meaning.is_allowed(result) }
+  claim if succeeds { spelling.words_of(result) == label + " must be from " + ends }
+  claim if succeeds { allowed.is_allowed(result) }
 
   field = read_field(label)
   (first, second) = split(ends, " to ")
@@ -70,8 +71,8 @@ fn read_range(label: Str, ends: Str) -> Condition fails BadRule | BadLimit {
 
 // `rest` is as in "600 rpm forbids fiber" or "3 % limits ramp rate to 2 °C/min".
 fn read_interlock(label: Str, rest: Str) -> Condition fails BadRule | BadLimit {
-  claim if succeeds { meaning.words_of(result) == label + " above " + rest }
-  claim if succeeds { meaning.is_allowed(result) }
+  claim if succeeds { spelling.words_of(result) == label + " above " + rest }
+  claim if succeeds { allowed.is_allowed(result) }
 
   if rest.cut_text(" forbids ") is (threshold, some(additive)) {
     forbidden = read_field(additive)
@@ -95,10 +96,10 @@ fn tie(trigger: Field, threshold: Str, limited: Field, take restriction: Restric
 // `rest` is as in "550 °C and 600 °C limits ramp rate to 2 °C/min".
 fn read_band(direction: Direction, rest: Str) -> Condition fails BadRule | BadLimit {
   claim if succeeds {
-    meaning.words_of(result) == direction.name + " between " + rest
+    spelling.words_of(result) == direction.name + " between " + rest
   }
 
-  claim if succeeds { meaning.is_allowed(result) }
+  claim if succeeds { allowed.is_allowed(result) }
 
   (ends, most) = split(rest, " limits ramp rate to ")
   (first, second) = split(ends, " and ")

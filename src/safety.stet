@@ -7,8 +7,8 @@ import ./check
 import ./exact { Exact, one }
 import ./panel_file
 import ./published
-import ./recipe { Additives, Recipe, Segment }
-import ./units { Quantity, Setpoint }
+import ./recipe { Additives, Recipe, Segment, has_fitting_units }
+import ./units { Setpoint }
 
 pub proof fn file_passes_exactly_when_safe(bytes: [u8]) {
   claim if panel_file.decode(bytes) returns recipe {

@@ -1,4 +1,5 @@
 // What's said of one export file.
+import ./allowed
 import ./amendment
 import ./blanks
 import ./check { Violation }
@@ -11,6 +12,7 @@ import ./rule { Rule }
 import ./rule_file
 import ./rule_list
 import ./safety
+import ./spelling
 import ./wording
 
 must only panic explicitly
@@ -40,7 +42,7 @@ pub fn judge(rules: [Rule], bytes: [u8], extent: Extent) -> Verdict {
   }
 
   // Under a plant's, it passes exactly when it obeys each one.
-  claim if every rule in rules { meaning.is_allowed(rule.condition) } {
+  claim if every rule in rules { allowed.is_allowed(rule.condition) } {
     (result is :passed)
       == (panel_file.decode(bytes) returns recipe
         and every rule in rules { meaning.obeys(recipe, rule.condition) })
@@ -62,11 +64,11 @@ pub fn judge(rules: [Rule], bytes: [u8], extent: Extent) -> Verdict {
   proof safety.file_passes_exactly_when_safe(bytes)
   recipe = panel_file.decode(bytes) catch damage { return :unreadable("{damage}") }
   prove every rule in rules {
-    if meaning.is_allowed(rule.condition) {
+    if allowed.is_allowed(rule.condition) {
       check.is_kept_throughout(rule, recipe) == meaning.obeys(recipe, rule.condition)
     }
   } by {
-    if meaning.is_allowed(rule.condition) { meaning.kept_exactly_when_obeyed(rule, recipe) }
+    if allowed.is_allowed(rule.condition) { meaning.kept_exactly_when_obeyed(rule, recipe) }
   }
 
   violations: List<Violation> = match extent {
@@ -87,7 +89,7 @@ pub proof fn pass_breaks_no_line(plant: [u8], bytes: [u8], extent: Extent) {
   claim if plant_file.parse(plant) returns rules and judge(rules, bytes, extent) is :passed {
     panel_file.decode(bytes) returns recipe and every line in rule_file.lines_of(plant) {
       rule_file.is_ignored(line) or any rule in rules {
-        meaning.line_of(rule) == line and meaning.obeys(recipe, rule.condition)
+        spelling.line_of(rule) == line and meaning.obeys(recipe, rule.condition)
       }
     }
   }
@@ -100,7 +102,7 @@ pub proof fn pass_breaks_no_amended_rule(earlier: [Rule], file: [u8], bytes: [u8
     panel_file.decode(bytes) returns recipe
       and every line in rule_file.lines_of(file) {
         rule_file.is_ignored(line) or any rule in rules {
-          meaning.line_of(rule) == line and meaning.obeys(recipe, rule.condition)
+          spelling.line_of(rule) == line and meaning.obeys(recipe, rule.condition)
         }
       }
       and every rule in earlier {

@@ -1,8 +1,8 @@
 // Puts rules and violations into words.
 import ./check { Violation }
-import ./meaning
 import ./recipe { Field, Reading, Recipe }
 import ./rule { Band, Condition, Interlock, Rule }
+import ./spelling
 import ./units { Setpoint, Working }
 
 must only panic explicitly
@@ -57,13 +57,13 @@ pub fn list_rules(rules: [Rule]) -> Text {
 }
 
 pub fn describe_rule(rule: Rule) -> Text {
-  claim result == meaning.line_of(rule)
+  claim result == spelling.line_of(rule)
 
   "rule {rule.number.digits}: {describe_condition(rule.condition)}"
 }
 
 fn describe_condition(condition: Condition) -> Text {
-  claim result == meaning.words_of(condition)
+  claim result == spelling.words_of(condition)
 
   match condition {
     :required(field) => "{field.label} must be set"

@@ -2,12 +2,12 @@
 part of meaning
 
 proof fn required_is_obeyed(rule: Rule, recipe: Recipe, field: Field) {
-  require safety.has_fitting_units(recipe), rule.condition == :required(field)
+  require has_fitting_units(recipe), rule.condition == :required(field)
   claim check.is_kept_throughout(rule, recipe) == obeys(recipe, rule.condition)
 }
 
 proof fn range_is_obeyed(rule: Rule, recipe: Recipe, field: Field, low: Limit, high: Limit) {
-  require safety.has_fitting_units(recipe), is_allowed(rule.condition)
+  require has_fitting_units(recipe), is_allowed(rule.condition)
   require rule.condition == :range(field, low, high)
   claim check.is_kept_throughout(rule, recipe) == obeys(recipe, rule.condition)
 
@@ -22,7 +22,7 @@ proof fn range_is_obeyed(rule: Rule, recipe: Recipe, field: Field, low: Limit, h
 }
 
 proof fn interlock_is_obeyed(rule: Rule, recipe: Recipe, interlock: Interlock) {
-  require safety.has_fitting_units(recipe), is_allowed(rule.condition)
+  require has_fitting_units(recipe), is_allowed(rule.condition)
   require rule.condition == :interlock(interlock)
   claim check.is_kept_throughout(rule, recipe) == obeys(recipe, rule.condition)
 
@@ -40,7 +40,7 @@ proof fn interlock_is_obeyed(rule: Rule, recipe: Recipe, interlock: Interlock) {
 }
 
 proof fn interlock_step(rule: Rule, recipe: Recipe, interlock: Interlock, step: Size) {
-  require safety.has_fitting_units(recipe), is_allowed(rule.condition)
+  require has_fitting_units(recipe), is_allowed(rule.condition)
   require rule.condition == :interlock(interlock), step < recipe.steps(rule.part())
   claim rule.is_kept(recipe, step) == obeys_interlock(
     interlock,
@@ -55,7 +55,7 @@ proof fn interlock_step(rule: Rule, recipe: Recipe, interlock: Interlock, step: 
 }
 
 proof fn band_is_obeyed(rule: Rule, recipe: Recipe, band: Band) {
-  require safety.has_fitting_units(recipe), is_allowed(rule.condition)
+  require has_fitting_units(recipe), is_allowed(rule.condition)
   require rule.condition == :band(band)
   claim check.is_kept_throughout(rule, recipe) == obeys(recipe, rule.condition)
 
@@ -67,7 +67,7 @@ proof fn band_is_obeyed(rule: Rule, recipe: Recipe, band: Band) {
 }
 
 proof fn band_step(rule: Rule, recipe: Recipe, band: Band, step: Size) {
-  require safety.has_fitting_units(recipe), is_allowed(rule.condition)
+  require has_fitting_units(recipe), is_allowed(rule.condition)
   require rule.condition == :band(band), step < recipe.segments.size
   claim rule.is_kept(recipe, step) == obeys_band(band, recipe, step)
 
@@ -81,7 +81,7 @@ proof fn band_step(rule: Rule, recipe: Recipe, band: Band, step: Size) {
 
 proof fn enters_alike(band: Band, start: Setpoint?, soak: Setpoint?) {
   require is_allowed(:band(band))
-  require safety.measures(start, :temperature), safety.measures(soak, :temperature)
+  require measures(start, :temperature), measures(soak, :temperature)
   claim (start?.to_working() is none) == (measure(start) is none)
   claim (soak?.to_working() is none) == (measure(soak) is none)
   claim if start?.to_working() is some(first) and soak?.to_working() is some(second) {
@@ -98,7 +98,7 @@ proof fn enters_alike(band: Band, start: Setpoint?, soak: Setpoint?) {
 }
 
 proof fn compares_alike(stored: Setpoint?, limit: Limit) {
-  require safety.measures(stored, limit.unit.quantity)
+  require measures(stored, limit.unit.quantity)
   claim (stored?.to_working() is none) == (measure(stored) is none)
   claim if stored?.to_working() is some(working) and measure(stored) is some(value) {
     (excess(working, limit) > 0) == (value > level(limit))
@@ -107,7 +107,7 @@ proof fn compares_alike(stored: Setpoint?, limit: Limit) {
 }
 
 proof fn orders_alike(a: Setpoint?, b: Setpoint?) {
-  require safety.measures(a, :temperature), safety.measures(b, :temperature)
+  require measures(a, :temperature), measures(b, :temperature)
   claim if a?.to_working() is some(first) and b?.to_working() is some(second) {
     measure(a) is some(x)
       and measure(b) is some(y)

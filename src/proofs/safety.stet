@@ -81,21 +81,3 @@ spec fn keeps(recipe: Recipe, number: Int, step: Int) -> Bool {
     and 0 <= step < recipe.steps(rule.part())
     and rule.is_kept(recipe, step)
 }
-
-pub spec fn has_fitting_units(recipe: Recipe) -> Bool {
-  every segment in recipe.segments {
-    measures(segment.ramp, :ramp)
-      and measures(segment.soak, :temperature)
-      and measures(segment.hold, :time)
-  }
-    and every speed in recipe.speeds { measures(speed, :speed) }
-    and measures(recipe.additives.deflocculant, :ratio)
-    and measures(recipe.additives.binder, :ratio)
-    and measures(recipe.additives.fiber, :ratio)
-    and measures(recipe.additives.pore_former, :ratio)
-}
-
-pub spec fn measures(field: Setpoint?, quantity: Quantity) -> Bool {
-  setpoint = field else return true
-  setpoint.unit.quantity == quantity
-}
