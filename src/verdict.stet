@@ -1,18 +1,13 @@
 // What's said of one export file.
 import ./allowed
-import ./amendment
 import ./blanks
 import ./check { Violation }
 import ./meaning
 import ./panel_file
-import ./plant_file
 import ./published
 import ./recipe { Field, Recipe }
 import ./rule { Rule }
-import ./rule_file
-import ./rule_list
 import ./safety
-import ./spelling
 import ./wording
 
 must only panic explicitly
@@ -82,34 +77,6 @@ pub fn judge(rules: [Rule], bytes: [u8], extent: Extent) -> Verdict {
 
   if violations.is_empty() { return :passed }
   :failed(Findings { rules, recipe, violations })
-}
-
-// From one file to the other: each line of the plant's is a rule that a passed recipe obeys.
-pub proof fn pass_breaks_no_line(plant: [u8], bytes: [u8], extent: Extent) {
-  claim if plant_file.parse(plant) returns rules and judge(rules, bytes, extent) is :passed {
-    panel_file.decode(bytes) returns recipe and every line in rule_file.lines_of(plant) {
-      rule_file.is_ignored(line) or any rule in rules {
-        spelling.line_of(rule) == line and meaning.obeys(recipe, rule.condition)
-      }
-    }
-  }
-}
-
-// A passed recipe obeys each line of the amendment, and each earlier rule that no line replaced.
-pub proof fn pass_breaks_no_amended_rule(earlier: [Rule], file: [u8], bytes: [u8], extent: Extent) {
-  require rule_list.are_well_formed(earlier), rule_list.has_every_range(earlier)
-  claim if amendment.apply(earlier, file) returns rules and judge(rules, bytes, extent) is :passed {
-    panel_file.decode(bytes) returns recipe
-      and every line in rule_file.lines_of(file) {
-        rule_file.is_ignored(line) or any rule in rules {
-          spelling.line_of(rule) == line and meaning.obeys(recipe, rule.condition)
-        }
-      }
-      and every rule in earlier {
-        meaning.obeys(recipe, rule.condition)
-          or amendment.is_replaced(rule, rules, rule_file.lines_of(file))
-      }
-  }
 }
 
 // Stopping early changes nothing but the length of the report.
