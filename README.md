@@ -26,7 +26,7 @@ checks nothing and ends with 0, even beside a path.
 | 3 | The report couldn't be written |
 | 141 | The report's reader went away, as with `head` |
 
-An archive of 20,000 recipes took 0.2 s. The built-in rules are in src/published.stet, and the export
+An archive of 20,000 recipes took 0.2 s. The built-in rules are in src/built_in.stet, and the export
 format is at the top of src/panel_file.stet. To change a built-in rule, change src/safety.stet and
 test/model.py to match. If that renumbers the rules, src/proofs/safety.stet may need it too.
 

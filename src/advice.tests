@@ -1,9 +1,9 @@
 // Follows README.md's way to allow a typed value, from the report's words to a new limit.
 import half { F16 }
 import ./amendment
+import ./built_in
 import ./check { Violation }
 import ./limit { Limit, excess }
-import ./published
 import ./recipe { Recipe, Segment }
 import ./samples { changed, set, stoneware }
 import ./units { Setpoint }
@@ -33,7 +33,7 @@ fn advised_limit(reported: Str, way: Way) -> Text {
 // The stored value's digits in a report, which are the same in any unit.
 fn reported(stored: Setpoint) -> Text {
   recipe = changed(stoneware(), :pore_former, 0, Setpoint { ..stored, unit: :percent })
-  line = wording.describe_violation(published.rules, recipe, Violation { rule: 15, step: 0 })
+  line = wording.describe_violation(built_in.rules, recipe, Violation { rule: 15, step: 0 })
   line.trim_prefix("rule 16: pore former is ").cut(' ').0
 }
 
@@ -54,7 +54,7 @@ test example {
 test "a typed 12.2 % passes under the limit that's advised for it" {
   typed = set(12.2, :percent)
   limit = advised_limit(reported(typed), :up)
-  rules = amendment.apply(published.rules, "rule 16: pore former must be from 0 % to {limit} %")
+  rules = amendment.apply(built_in.rules, "rule 16: pore former must be from 0 % to {limit} %")
   expect check.first_violation(rules, changed(stoneware(), :pore_former, 0, typed)) is none
 }
 
@@ -73,7 +73,7 @@ test "a band's first temperature moves up and its second down, to let typed valu
       ],
     }
 
-    expect check.full_pass(amendment.apply(published.rules, line), recipe).size == count
+    expect check.full_pass(amendment.apply(built_in.rules, line), recipe).size == count
   }
 }
 

@@ -1,7 +1,7 @@
 // Amends a list of rules by a file that's written like a plant's, but has only the rules that
 // differ.
 import ./blanks
-import ./published
+import ./built_in
 import ./recipe { Field }
 import ./rule { Rule }
 import ./rule_file { BadLine, Entry, has_every_line, is_own_rule, lines_of }
@@ -65,7 +65,7 @@ pub fn apply(earlier: [Rule], bytes: [u8]) -> List<Rule> fails BadLine | BadAmen
   rules = merge(earlier, rule_file.read_entries(lines))
 
   // This accounts for the lines that only repeat one of rules 1 to 8.
-  prove every rule in published.required { rules.has(rule) }
+  prove every rule in built_in.required { rules.has(rule) }
 
   if not rule_list.listing_fits(rules) { fail BadAmendment.listing_too_large }
   rules

@@ -5,25 +5,25 @@ import ./rule_text { BadRule }
 import ./samples { ranges, required_listing, units_of }
 import ./wording
 
-const built_in = wording.list_rules(published.rules)
+const built_in_listing = wording.list_rules(built_in.rules)
 const slow = "binder above 3 % limits ramp rate to 2 °C/min"
 
-fn amended(amendment: [u8]) -> Text { wording.list_rules(apply(published.rules, amendment)) }
+fn amended(amendment: [u8]) -> Text { wording.list_rules(apply(built_in.rules, amendment)) }
 
 test "an amendment with no rules of its own changes nothing" {
-  text = each("#", "\u{feff}\n\t#", "# Nothing yet\r\n\n", required_listing, built_in)
-  expect amended(text) == built_in
+  text = each("#", "\u{feff}\n\t#", "# Nothing yet\r\n\n", required_listing, built_in_listing)
+  expect amended(text) == built_in_listing
 }
 
 test "an amendment with neither a rule nor a comment is refused as empty" {
   text = "{each("", "\u{feff}")}{each("", "\n", "\r", " \t\r\n\n ")}"
-  expect apply(published.rules, text) fails BadAmendment.empty
+  expect apply(built_in.rules, text) fails BadAmendment.empty
 }
 
 test "a number in use replaces its rule, matched by value and shown as written" {
   line = "rule {each("9", "009")}: ramp rate must be from 0.1 °C/min to 8 °C/min"
   expect amended(line)
-    == built_in.replace("rule 9: ramp rate must be from 0.25 °C/min to 15 °C/min", line)
+    == built_in_listing.replace("rule 9: ramp rate must be from 0.25 °C/min to 15 °C/min", line)
 }
 
 test "other rules are added in order of value, and not of their digits" {
@@ -73,11 +73,11 @@ fn every_kind(low: Int, unit_index: Int) -> List<(Text, Text)> {
 test "a rule of any kind is replaced by each like one, and by no other" {
   changes = every_kind(70, 1)
   for (subject, words) in every_kind(2, 0) {
-    earlier = apply(published.rules, "rule 30: {words}")
+    earlier = apply(built_in.rules, "rule 30: {words}")
     for (other_subject, other_words) in changes {
       line = "rule 030: {other_words}"
       if subject == other_subject {
-        expect wording.list_rules(apply(earlier, line)) == "{built_in}{line}\n"
+        expect wording.list_rules(apply(earlier, line)) == "{built_in_listing}{line}\n"
       } else {
         expect failure_text(() => apply(earlier, line))
           == "{BadAmendment.unlike(1, "rule 30: {words}")}"
@@ -88,7 +88,7 @@ test "a rule of any kind is replaced by each like one, and by no other" {
 
 test "a field's last range can't be taken away, even if it's given again under another number" {
   number = 9 + Int(each(Field.all))
-  range = built_in.lines()[number - 1]
+  range = built_in_listing.lines()[number - 1]
   moved = range.replace("rule {number}:", "rule 50:")
   expect failure_text(() => amended("rule {number}: {slow}\n{each("", moved)}"))
     == "{BadAmendment.unlike(1, range)}"
@@ -97,14 +97,14 @@ test "a field's last range can't be taken away, even if it's given again under a
 test "the first unlike line is named, unless a line is badly written" {
   lines = "\u{feff}# rule 17: {slow}\r\nrule 3: hold time must be set\n\n"
     + "rule 14: binder must be from 0 % to 9 %\n\t rule 017: {slow} \r\nrule 18: {slow}\n"
-  expect apply(published.rules, lines) fails BadAmendment.unlike(5, _)
+  expect apply(built_in.rules, lines) fails BadAmendment.unlike(5, _)
   expect failure_text(() => amended(lines + "what")) == "line 7: {BadRule.unknown_form.message}"
 }
 
 test "an amendment is refused if the amended listing couldn't be given back" {
   line = "21: {slow}\n"
-  zeros = "0".repeat(rule_file.max_size - built_in.size - "rule {line}".size)
-  fitting = apply(published.rules, "rule {zeros}{line}")
+  zeros = "0".repeat(rule_file.max_size - built_in_listing.size - "rule {line}".size)
+  fitting = apply(built_in.rules, "rule {zeros}{line}")
   expect wording.list_rules(fitting).size == rule_file.max_size
   expect plant_file.parse(wording.list_rules(fitting)) == fitting
   expect failure_text(() => amended("rule 0{zeros}{line}"))

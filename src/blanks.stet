@@ -1,7 +1,7 @@
 // What's reported when the panel left a field blank. It's stated on the recipe's own fields, and
 // without the rules' way of looking them up, so that a slip in that can't hide.
+import ./built_in
 import ./check { Violation }
-import ./published
 import ./recipe { Field, Recipe }
 import ./rule { Rule }
 
@@ -25,7 +25,7 @@ pub proof fn every_blank_is_found(rules: [Rule], recipe: Recipe, field: Field, s
 }
 
 // `plant_file.parse` claims the same of a plant's rules.
-pub proof fn built_in_rules_begin_with_required() { claim begins_with_required(published.rules) }
+pub proof fn built_in_rules_begin_with_required() { claim begins_with_required(built_in.rules) }
 
 // The first eight rules say that each field must be set.
 pub spec fn begins_with_required(rules: [Rule]) -> Bool {

@@ -2,9 +2,9 @@ import cli
 import io
 import system
 import ./amendment
+import ./built_in
 import ./panel_file
 import ./plant_file
-import ./published
 import ./rule { Rule }
 import ./rule_file
 import ./verdict { Extent, Verdict }
@@ -216,7 +216,7 @@ fn run_with_chosen_rules(options: Options) -> u8 {
     }
   }
 
-  var rules = copy published.rules
+  var rules = copy built_in.rules
   if options.plant is some(file) {
     bytes = io.read(file.path(), rule_file.max_size) catch e { return refuse(file, "{e.reason}") }
     rules = plant_file.parse(bytes) catch e { return refuse(file, "{e}") }
@@ -237,7 +237,7 @@ fn refuse(file: cli.File, reason: Str) -> u8 {
 // The rules are all those in the plant's file, and are the built-in ones only if none is named.
 spec fn are_unamended(rules: [Rule], options: Options) -> Bool {
   if options.plant is none {
-    rules == published.rules
+    rules == built_in.rules
   } else {
     last plant_file.parse returned parsed and parsed == rules
   }

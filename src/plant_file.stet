@@ -1,6 +1,6 @@
 // Reads a plant's file, whose rules take the place of the built-in ranges and interlocks.
 import ./blanks
-import ./published
+import ./built_in
 import ./recipe { Field }
 import ./rule { Rule }
 import ./rule_file { BadLine, has_every_line, lines_of }
@@ -35,7 +35,7 @@ pub fn parse(bytes: [u8]) -> List<Rule> fails BadLine | BadPlant {
   }
 
   entries = rule_file.read_entries(rule_file.split_lines(bytes))
-  var rules = copy published.required
+  var rules = copy built_in.required
   for entry in take entries { rules.push(entry.rule) }
 
   if rule_list.field_without_range(rules) is some(field) { fail BadPlant.no_range(field) }

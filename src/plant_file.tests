@@ -4,7 +4,7 @@ import ./samples { ranges, required_listing }
 import ./wording
 
 test "the built-in rules' listing reads back as the built-in rules" {
-  expect parse(wording.list_rules(published.rules)) == published.rules
+  expect parse(wording.list_rules(built_in.rules)) == built_in.rules
 }
 
 test "rules 1 to 8 come first, whichever of them the file gives" {
@@ -28,8 +28,8 @@ test "the first field that has no range is named" {
 
 test "a file that's cut at a line's end is read as a shorter one" {
   kept = each(16..20)
-  expect parse(wording.list_rules(published.rules).lines()[..kept].join("\n"))
-    == published.rules[..kept]
+  expect parse(wording.list_rules(built_in.rules).lines()[..kept].join("\n"))
+    == built_in.rules[..kept]
 }
 
 expect failure_text(() => parse("")) == "ramp rate has no range"

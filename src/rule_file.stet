@@ -1,7 +1,7 @@
 // Reads the lines of a file of rules, which is either a plant's file or an amendment. README.md
 // describes the format.
 import ./allowed
-import ./published
+import ./built_in
 import ./rule { Rule }
 import ./rule_text
 import ./spelling
@@ -62,7 +62,7 @@ pub fn read_entries(lines: [[u8]]) -> List<Entry> fails BadLine {
     }
 
     previous = number
-    if number > published.required.size { entries.push(Entry { line_number, rule }) }
+    if number > built_in.required.size { entries.push(Entry { line_number, rule }) }
   }
 
   entries
@@ -85,7 +85,7 @@ spec fn are_entries_of(entries: [Entry], lines: [[u8]]) -> Bool {
     and every line in lines {
       is_ignored(line)
         or any entry in entries { spelling.line_of(entry.rule) == line }
-        or any rule in published.required { spelling.line_of(rule) == line }
+        or any rule in built_in.required { spelling.line_of(rule) == line }
     }
 }
 

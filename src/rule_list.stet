@@ -1,6 +1,6 @@
 // What any list of rules must be, whether it comes from a plant's file or has been amended.
 import ./allowed
-import ./published
+import ./built_in
 import ./recipe { Field }
 import ./rule { Rule }
 import ./rule_file
@@ -28,7 +28,7 @@ pub fn listing_fits(rules: [Rule]) -> Bool { wording.list_rules(rules).size <= r
 // Rules 1 to 8 come first. All the rules are allowed, and their numbers rise.
 pub spec fn are_well_formed(rules: [Rule]) -> Bool {
   rules.size >= 8
-    and rules[..8] == published.required
+    and rules[..8] == built_in.required
     and every rule in rules {
       allowed.is_allowed(rule.condition) and rule.number.value <= 999
     }

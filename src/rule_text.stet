@@ -1,7 +1,7 @@
 // Reads one rule from its line in a plant's file. It's the reverse of `wording.describe_rule`.
 import ./allowed
+import ./built_in
 import ./limit { BadLimit, Limit }
-import ./published
 import ./recipe { Field }
 import ./rule { Band, Condition, Direction, Interlock, Restriction, Rule, RuleNumber, can_tie }
 import ./spelling
@@ -32,13 +32,13 @@ pub fn read(line: Str) -> Rule fails BadRule | BadLimit {
   claim if succeeds { allowed.is_allowed(result.condition) }
   claim if succeeds { 1 <= result.number.value <= 999 }
   claim if succeeds and result.number.value <= 8 {
-    result == published.required[result.number.value - 1]
+    result == built_in.required[result.number.value - 1]
   }
 
   (digits, words) = split(after("rule ", line), ": ")
   number = RuleNumber.read(digits) else fail BadRule.bad_number
   if number.value < 1 or number.value > max_number { fail BadRule.bad_number }
-  if published.required.get(number.value - 1) is some(required) {
+  if built_in.required.get(number.value - 1) is some(required) {
     if line != wording.describe_rule(required) { fail BadRule.reworded }
     return required
   }

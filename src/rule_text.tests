@@ -21,7 +21,7 @@ test "each form is read, and printed as it was written" {
 }
 
 test "each built-in rule reads back from its words" {
-  for index, rule in published.rules {
+  for index, rule in built_in.rules {
     expect read(wording.describe_rule(rule)) == rule
     expect rule.number.value == index + 1
   }

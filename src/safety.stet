@@ -1,18 +1,18 @@
 // What a pass means for the kiln and the batch. It's stated on the stored setpoints, in both
 // scales, and without the rules or the conversions, so that a slip in those can't hide. Changing a
-// published limit means changing it here too.
+// built-in limit means changing it here too.
 part proofs/safety
 
+import ./built_in
 import ./check
 import ./exact { Exact, one }
 import ./panel_file
-import ./published
 import ./recipe { Additives, Recipe, Segment, has_fitting_units }
 import ./units { Setpoint }
 
 pub proof fn file_passes_exactly_when_safe(bytes: [u8]) {
   claim if panel_file.decode(bytes) returns recipe {
-    (check.first_violation(published.rules, recipe) is none) == is_safe(recipe)
+    (check.first_violation(built_in.rules, recipe) is none) == is_safe(recipe)
   }
 
   if panel_file.decode(bytes) returns recipe { passes_exactly_when_safe(recipe) }

@@ -1,10 +1,10 @@
 // What's said of one export file.
 import ./allowed
 import ./blanks
+import ./built_in
 import ./check { Violation }
 import ./meaning
 import ./panel_file
-import ./published
 import ./recipe { Field, Recipe }
 import ./rule { Rule }
 import ./safety
@@ -32,7 +32,7 @@ pub fn judge(rules: [Rule], bytes: [u8], extent: Extent) -> Verdict {
   from rules
 
   // A damaged file never passes. Under the built-in rules, any other passes exactly when it's safe.
-  claim if rules == published.rules {
+  claim if rules == built_in.rules {
     (result is :passed) == (panel_file.decode(bytes) returns recipe and safety.is_safe(recipe))
   }
 

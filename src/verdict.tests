@@ -10,8 +10,8 @@ fn lines_of(verdict: Verdict) -> List<Text> {
 
 test "the quick report is the first line of the full one" (_run: u16) {
   bytes = export(any_recipe())
-  expect lines_of(judge(published.rules, bytes, :first_violation))
-    == lines_of(judge(published.rules, bytes, :every_violation)).first_items(1)
+  expect lines_of(judge(built_in.rules, bytes, :first_violation))
+    == lines_of(judge(built_in.rules, bytes, :every_violation)).first_items(1)
 }
 
 test "one blank is reported first, though every other field is out of range" {
@@ -24,6 +24,6 @@ test "one blank is reported first, though every other field is out of range" {
   }
 
   bytes = export(changed(recipe, blank, recipe.steps(blank.part) - 1, none))
-  expect judge(published.rules, bytes, each(Extent.all)) is :failed(found)
+  expect judge(built_in.rules, bytes, each(Extent.all)) is :failed(found)
     and found.line(0).ends_with(": {blank.label} is missing, but {blank.label} must be set")
 }

@@ -1,6 +1,6 @@
 import half { F16 }
+import ./built_in
 import ./limit { Limit }
-import ./published
 import ./rule { Restriction }
 import ./samples { band, changed, number_of, limit_of, set, stoneware, units_of }
 import ./units { Unit }
@@ -8,8 +8,8 @@ import ./units { Unit }
 // What's reported when one field of the sample's second step is changed.
 fn report(field: Field, to: Setpoint?) -> Text {
   recipe = changed(stoneware(), field, 1, to)
-  violation = check.first_violation(published.rules, recipe) else return "ok"
-  describe_violation(published.rules, recipe, violation)
+  violation = check.first_violation(built_in.rules, recipe) else return "ok"
+  describe_violation(built_in.rules, recipe, violation)
 }
 
 test "each kind of rule is named with its offending values" {
@@ -31,9 +31,9 @@ test "the values shown are those of the segment that's at fault" {
   recipe = changed(recipe, :ramp, step, set(7.0, :celsius_per_minute))
   recipe = changed(recipe, :soak, step, set(1200.0, :celsius))
   recipe = changed(recipe, :hold, step, set(800.0, :minutes))
-  expect describe_violation(published.rules, recipe, Violation { rule: 10, step })
+  expect describe_violation(built_in.rules, recipe, Violation { rule: 10, step })
     .starts_with("rule 11, segment {step + 1}: hold time is 800 min, but")
-  expect describe_violation(published.rules, recipe, Violation { rule: 16, step })
+  expect describe_violation(built_in.rules, recipe, Violation { rule: 16, step })
     .contains("segment {step + 1}: soak temperature is 1200 °C and ramp rate is 7 °C/min, but")
 }
 
@@ -84,8 +84,8 @@ fn limits_of(rule: Rule) -> List<(Field, Limit)> {
   }
 }
 
-test "a value is shown as a published limit only if it's exactly that" {
-  for (field, limit) in published.rules.flat_map(limits_of) {
+test "a value is shown as a built-in limit only if it's exactly that" {
+  for (field, limit) in built_in.rules.flat_map(limits_of) {
     for unit in units_of(field) {
       // Only the 16-bit floats beside the limit could be mistaken for it.
       in_unit = F64(limit.amount) / 10_000.0 * 180.0 / F64(unit.size) + F64(unit.zero)

@@ -1,9 +1,9 @@
-// Ties the published rules to `is_safe`, one part of a recipe at a time.
+// Ties the built-in rules to `is_safe`, one part of a recipe at a time.
 part of safety
 
 proof fn passes_exactly_when_safe(recipe: Recipe) {
   require has_fitting_units(recipe)
-  claim (check.first_violation(published.rules, recipe) is none) == is_safe(recipe)
+  claim (check.first_violation(built_in.rules, recipe) is none) == is_safe(recipe)
 
   prove every step in 0..recipe.segments.size {
     is_safe_segment(recipe.segments[step]) == keeps_segment_rules(recipe, step)
@@ -24,7 +24,7 @@ proof fn passes_exactly_when_safe(recipe: Recipe) {
 }
 
 proof fn rules_by_part(recipe: Recipe) {
-  claim (every rule in published.rules { check.is_kept_throughout(rule, recipe) })
+  claim (every rule in built_in.rules { check.is_kept_throughout(rule, recipe) })
     == (every step in 0..recipe.segments.size { keeps_segment_rules(recipe, step) }
       and every step in 0..recipe.speeds.size { keeps_stage_rules(recipe, step) }
       and keeps_batch_rules(recipe))
@@ -77,7 +77,7 @@ spec fn keeps_batch_rules(recipe: Recipe) -> Bool {
 }
 
 spec fn keeps(recipe: Recipe, number: Int, step: Int) -> Bool {
-  published.rules.get(number - 1) is some(rule)
+  built_in.rules.get(number - 1) is some(rule)
     and 0 <= step < recipe.steps(rule.part())
     and rule.is_kept(recipe, step)
 }

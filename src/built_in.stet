@@ -1,4 +1,4 @@
-// The built-in rules, in their published order.
+// The built-in rules, in order of number.
 import ./limit { Limit }
 import ./recipe { Field }
 import ./rule { Condition, Interlock, Rule, RuleNumber, can_tie }
