@@ -2,10 +2,10 @@
 import half { F16 }
 import ./amendment
 import ./built_in
-import ./check { Violation }
+import ./check
 import ./limit { Limit, excess }
 import ./recipe { Recipe, Segment }
-import ./samples { changed, set, stoneware }
+import ./samples { changed, set, stoneware, violation_of }
 import ./units { Setpoint }
 import ./wording
 
@@ -33,7 +33,7 @@ fn advised_limit(reported: Str, way: Way) -> Text {
 // The stored value's digits in a report, which are the same in any unit.
 fn reported(stored: Setpoint) -> Text {
   recipe = changed(stoneware(), :pore_former, 0, Setpoint { ..stored, unit: :percent })
-  line = wording.describe_violation(built_in.rules, recipe, Violation { rule: 15, step: 0 })
+  line = wording.describe_violation(built_in.rules, recipe, violation_of(16, step: 0))
   line.trim_prefix("rule 16: pore former is ").cut(' ').0
 }
 

@@ -47,5 +47,5 @@ pub spec fn is_blank(recipe: Recipe, field: Field, step: Int) -> Bool {
 
 // The field that has to be set, if that's the kind of rule that was broken.
 pub spec fn required_by(rules: [Rule], violation: Violation) -> Field? {
-  if rules.get(violation.rule)?.condition is some(:required(field)) { field } else { none }
+  if rules.get(violation.rule_index)?.condition is some(:required(field)) { field } else { none }
 }

@@ -2,12 +2,13 @@ import half { F16 }
 import sim
 import ./built_in
 import ./recipe { Field }
-import ./samples { any_recipe, changed, set, stoneware, units_of }
+import ./samples { any_recipe, changed, set, stoneware, units_of, violation_of }
 import ./units { Setpoint, Unit }
 
 // The numbers of the built-in rules that a recipe breaks.
 fn broken(recipe: Recipe) -> List<Int> {
-  full_pass(built_in.rules, recipe).map(violation => violation.rule + 1)
+  full_pass(built_in.rules, recipe)
+    .map(violation => built_in.rules[violation.rule_index].number.value)
 }
 
 fn with_first_segment(ramp: Setpoint, soak: Setpoint) -> Recipe {
@@ -75,7 +76,7 @@ test "a fast speed in any stage forbids even a trace of fiber" {
   stage = each(0, 1)
   fast = changed(stoneware(), :speed, stage, set(600.5, :rpm))
   with_trace = changed(fast, :fiber, 0, nudged(set(0.0, :percent), 1))
-  expect full_pass(built_in.rules, with_trace) == [Violation { rule: 18, step: stage }]
+  expect full_pass(built_in.rules, with_trace) == [violation_of(19, step: stage)]
   expect broken(changed(fast, :fiber, 0, set(0.0, :percent))) == []
   expect broken(changed(with_trace, :speed, stage, set(600.0, :rpm))) == []
 }
@@ -87,8 +88,7 @@ test "an earlier rule comes before an earlier step" {
     1,
     set(0.0, :celsius_per_minute),
   )
-  expect full_pass(built_in.rules, recipe)
-    == [Violation { rule: 8, step: 1 }, Violation { rule: 10, step: 0 }]
+  expect full_pass(built_in.rules, recipe) == [violation_of(9, step: 1), violation_of(11, step: 0)]
 }
 
 test "the fast path stops at the full pass's first violation, wherever the rules start" (

@@ -5,10 +5,10 @@ import half { F16 }
 must not panic
 
 // How many of the smallest 16-bit float make 1.
-pub const one = 1 << 24
+pub const binary_scale = 1 << 24
 
 // The size of a finite 16-bit float, in 2^-24ths.
-pub type Magnitude = Int where 0 <= it <= 65_504 * one
+pub type Magnitude = Int where 0 <= it <= 65_504 * binary_scale
 
 // The sign is kept apart, so that -0 isn't confused with 0.
 pub data Exact { is_negative: Bool, magnitude: Magnitude }

@@ -9,9 +9,9 @@ const max_whole = 65_504
 const max_places = 4
 
 // How many of a limit's last place make 1.
-const one = 10_000
+const decimal_scale = 10_000
 
-pub type Amount = Int where 0 <= it <= max_whole * one
+pub type Amount = Int where 0 <= it <= max_whole * decimal_scale
 
 // `digits` is the number as it was written, and `amount` is its value in ten-thousandths.
 pub type Limit { pub readonly digits: Text, pub readonly amount: Amount, pub readonly unit: Unit }
@@ -62,21 +62,25 @@ fn read_amount(digits: Str) -> Amount? {
   whole = try before.parse_digits(10)
   if whole > max_whole { return none }
 
-  places = after else return whole * one
+  places = after else return whole * decimal_scale
   if places.size > max_places { return none }
   fraction = try places.parse_digits(10)
-  Amount.of(whole * one + fraction * 10.pow(max_places - places.size))
+  Amount.of(whole * decimal_scale + fraction * 10.pow(max_places - places.size))
 }
 
 pub fn Limit.text(self) -> Text { "{@digits} {@unit.symbol}" }
 
 // Positive if the value is above the limit, zero if it's exactly on it, and otherwise negative.
-pub fn excess(value: Working, limit: Limit) -> i128 { i128(value.ticks) * one - limit.level() }
+pub fn excess(value: Working, limit: Limit) -> i128 {
+  i128(value.ticks) * decimal_scale - limit.level()
+}
 
 pub fn Limit.is_below(self, other: Limit) -> Bool { @level() < other.level() }
 
 // The limit in the working unit, in ten-thousandths of a tick. The largest need more than 64 bits.
-fn Limit.level(self) -> i128 { i128((@amount - @unit.zero * one) * @unit.size) * exact.one }
+fn Limit.level(self) -> i128 {
+  i128((@amount - @unit.zero * decimal_scale) * @unit.size) * exact.binary_scale
+}
 
 // The digits are a decimal with at most four places, whose value is `amount` ten-thousandths.
 spec fn spells(digits: [u8], amount: Int) -> Bool {

@@ -55,7 +55,7 @@ test "a limit takes exactly the units of its quantity, and keeps its spelling" {
 
 test "a number that runs into its unit is blamed only if it's bad" (amount: Amount) {
   unit = each(Unit.all)
-  (whole, fraction) = (amount / one, (amount % one).zero_pad(4))
+  (whole, fraction) = (amount / decimal_scale, (amount % decimal_scale).zero_pad(4))
   for good in ["{whole}", "0{whole}.{fraction}", "{whole}.{fraction[..1]}"] {
     expect Limit.read(good + unit.symbol, unit.quantity) fails BadLimit.wrong_unit(_)
   }

@@ -5,7 +5,7 @@ part proofs/safety
 
 import ./built_in
 import ./check
-import ./exact { Exact, one }
+import ./exact { Exact, binary_scale }
 import ./panel_file
 import ./recipe { Additives, Recipe, Segment, has_fitting_units }
 import ./units { Setpoint }
@@ -45,7 +45,7 @@ spec fn is_safe_segment(segment: Segment) -> Bool {
 
   in_scale(ramp, 15, 27) <= per_hour <= in_scale(ramp, 900, 1620)
     and in_scale(soak, 20, 68) <= degrees <= in_scale(soak, 1300, 2372)
-    and 0 <= seconds <= 12 * 3600 * one
+    and 0 <= seconds <= 12 * 3600 * binary_scale
     and not (degrees > in_scale(soak, 1100, 2012) and per_hour > in_scale(ramp, 300, 540))
     and not (degrees > in_scale(soak, 1250, 2282) and per_hour > in_scale(ramp, 150, 270))
 }
@@ -57,13 +57,15 @@ spec fn is_safe_speed(speed: Setpoint?, additives: Additives) -> Bool {
 }
 
 spec fn is_between(field: Setpoint?, low: Int, high: Int) -> Bool {
-  field is some(setpoint) and stored(setpoint) is some(value) and low * one <= value <= high * one
+  field is some(setpoint)
+    and stored(setpoint) is some(value)
+    and low * binary_scale <= value <= high * binary_scale
 }
 
 // Picks the figure for the scale that the setpoint is stored in.
 spec fn in_scale(setpoint: Setpoint, celsius: Int, fahrenheit: Int) -> Int {
   is_fahrenheit = setpoint.unit is :fahrenheit | :fahrenheit_per_minute | :fahrenheit_per_second
-  one * if is_fahrenheit { fahrenheit } else { celsius }
+  binary_scale * if is_fahrenheit { fahrenheit } else { celsius }
 }
 
 spec fn stored(setpoint: Setpoint) -> Int? {

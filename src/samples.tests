@@ -3,6 +3,8 @@
 import crc
 import half { F16 }
 import sim
+import ./built_in
+import ./check { Violation }
 import ./limit { Limit }
 import ./recipe { Additives, Field, Recipe, Segment }
 import ./rule { Band, Condition, Direction, RuleNumber }
@@ -70,6 +72,12 @@ pub fn limit_of(text: Str) -> Limit {
 
 pub fn number_of(digits: Str) -> RuleNumber {
   RuleNumber.read(digits) else panic("that isn't a number")
+}
+
+// A violation of the built-in rule that has this number.
+pub fn violation_of(number: Int, step: Size) -> Violation {
+  index = built_in.rules.find_where(rule => rule.number.value == number)
+  Violation { rule_index: index else panic("no built-in rule has that number"), step }
 }
 
 pub fn band(direction: Direction, low: Str, high: Str, at_most: Str) -> Condition {

@@ -31,13 +31,14 @@ pub table Unit          | quantity: Quantity | symbol: Str | size: Int | zero: I
 }
 
 // How many ticks make one working unit. 180 is the least that both 9 and 60 divide.
-pub const ticks_per_unit = 180 * exact.one
+pub const ticks_per_unit = 180 * exact.binary_scale
 
 pub data Setpoint { value: F16, unit: Unit }
 
 // A finite setpoint in the working unit. It keeps the stored sign, since 0 and -0 have equal ticks.
 pub type Working { pub readonly ticks: Int, stored_unit: Unit, is_stored_negative: Bool }
-  claim (@ticks / @stored_unit.size + @stored_unit.zero * exact.one).abs() <= 65_504 * exact.one
+  claim (@ticks / @stored_unit.size + @stored_unit.zero * exact.binary_scale).abs()
+    <= 65_504 * exact.binary_scale
 
 // Returns none for an infinity or a NaN, which have no value in any unit.
 pub fn Setpoint.to_working(self) -> Working? {
@@ -49,14 +50,14 @@ pub fn Setpoint.to_working(self) -> Working? {
 
   stored = try Exact.of_half(@value)
   Working {
-    ticks: (stored.signed() - @unit.zero * exact.one) * @unit.size,
+    ticks: (stored.signed() - @unit.zero * exact.binary_scale) * @unit.size,
     stored_unit: @unit,
     is_stored_negative: stored.is_negative,
   }
 }
 
 pub fn Working.to_stored(self) -> Setpoint {
-  signed = @ticks / @stored_unit.size + @stored_unit.zero * exact.one
+  signed = @ticks / @stored_unit.size + @stored_unit.zero * exact.binary_scale
   stored = Exact { is_negative: @is_stored_negative, magnitude: signed.abs() }
   Setpoint { value: stored.to_half(), unit: @stored_unit }
 }

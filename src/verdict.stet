@@ -17,7 +17,7 @@ pub type Verdict = passed | failed(Findings) | unreadable(reason: Text)
 // Violations are put into words one at a time, since a plant's 991 rules can give 65 million lines.
 pub type Findings { rules: [Rule], recipe: Recipe, pub readonly violations: List<Violation> }
   claim every violation in @violations {
-    check.is_violation(@rules, @recipe, violation.rule, violation.step)
+    check.is_violation(@rules, @recipe, violation.rule_index, violation.step)
   }
 
 pub fn Findings.line(self, index: Size) -> Text {

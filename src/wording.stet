@@ -12,11 +12,11 @@ const max_places = 15
 
 // As in "rule 4, stage 2: mixer speed is missing, but mixer speed must be set".
 pub fn describe_violation(rules: [Rule], recipe: Recipe, violation: Violation) -> Text {
-  require violation.rule < rules.size
-  require violation.step < recipe.steps(rules[violation.rule].part())
+  require violation.rule_index < rules.size
+  require violation.step < recipe.steps(rules[violation.rule_index].part())
 
-  spec number = rules[violation.rule].number.digits
-  claim match rules[violation.rule].part() {
+  spec number = rules[violation.rule_index].number.digits
+  claim match rules[violation.rule_index].part() {
     :segment => result.starts_with("rule {number}, segment {violation.step + 1}: ")
     :stage => result.starts_with("rule {number}, stage {violation.step + 1}: ")
     :batch => result.starts_with("rule {number}: ")
@@ -24,12 +24,12 @@ pub fn describe_violation(rules: [Rule], recipe: Recipe, violation: Violation) -
 
   // It names each value that the rule reads, as it is in the step that's at fault.
   claim every field: Field {
-    if rules[violation.rule].reads(field) {
+    if rules[violation.rule_index].reads(field) {
       result.contains(describe_field(recipe, field, violation.step))
     }
   }
 
-  rule = rules[violation.rule]
+  rule = rules[violation.rule_index]
   step = violation.step
   place = match rule.part() {
     :segment => ", segment {step + 1}"

@@ -2,7 +2,7 @@ import half { F16 }
 import ./built_in
 import ./limit { Limit }
 import ./rule { Restriction }
-import ./samples { band, changed, number_of, limit_of, set, stoneware, units_of }
+import ./samples { band, changed, number_of, limit_of, set, stoneware, units_of, violation_of }
 import ./units { Unit }
 
 // What's reported when one field of the sample's second step is changed.
@@ -31,9 +31,9 @@ test "the values shown are those of the segment that's at fault" {
   recipe = changed(recipe, :ramp, step, set(7.0, :celsius_per_minute))
   recipe = changed(recipe, :soak, step, set(1200.0, :celsius))
   recipe = changed(recipe, :hold, step, set(800.0, :minutes))
-  expect describe_violation(built_in.rules, recipe, Violation { rule: 10, step })
+  expect describe_violation(built_in.rules, recipe, violation_of(11, step))
     .starts_with("rule 11, segment {step + 1}: hold time is 800 min, but")
-  expect describe_violation(built_in.rules, recipe, Violation { rule: 16, step })
+  expect describe_violation(built_in.rules, recipe, violation_of(17, step))
     .contains("segment {step + 1}: soak temperature is 1200 °C and ramp rate is 7 °C/min, but")
 }
 
@@ -104,7 +104,7 @@ test "a value is shown as a built-in limit only if it's exactly that" {
 test "a rule goes by its own number, and not by its position" {
   rules = [Rule { number: number_of("030"), condition: :required(:hold) }]
   expect list_rules(rules) == "rule 030: hold time must be set\n"
-  expect describe_violation(rules, stoneware(), Violation { rule: 0, step: 1 })
+  expect describe_violation(rules, stoneware(), Violation { rule_index: 0, step: 1 })
     .starts_with("rule 030, segment 2: ")
 }
 
@@ -119,9 +119,9 @@ test "a heating or cooling rule names where the segment starts" {
     Rule { number: number_of("31"), condition: band(:cooling, "550 °C", "1112 °F", "2 °C/min") },
   ]
   recipe = changed(stoneware(), :soak, 0, set(932.0, :fahrenheit))
-  expect describe_violation(rules, recipe, Violation { rule: 0, step: 0 })
+  expect describe_violation(rules, recipe, Violation { rule_index: 0, step: 0 })
     == "rule 31, segment 1: start temperature is 20 °C, soak temperature is 932 °F (500 °C) and ramp "
       + "rate is 5 °C/min, but cooling between 550 °C and 1112 °F limits ramp rate to 2 °C/min"
-  expect describe_violation(rules, recipe, Violation { rule: 0, step: 1 })
+  expect describe_violation(rules, recipe, Violation { rule_index: 0, step: 1 })
     .contains(": start temperature is 932 °F (500 °C), soak temperature is 2232 °F")
 }
