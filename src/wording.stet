@@ -113,8 +113,8 @@ fn describe_number(working: Working) -> Text {
   "{as_stored} ({decimal_text(F64(working.ticks) / F64(units.ticks_per_unit))} {unit.symbol})"
 }
 
-// Six significant digits, so that a value that's just past a limit doesn't look as if it were on
-// it.
+// Six significant digits. A value that's just past a built-in limit never looks as if it were on
+// it, but one that's just past a plant's can: 2232 °F is above 1222.22 °C, and is shown as that.
 fn decimal_text(number: F64) -> Text {
   // The largest number is 65,504 °C/s in °C/min, which has only one digit too many.
   if number.abs() >= 1_000_000.0 { return ((number / 10.0).round() * 10.0).to_fixed(0) }
