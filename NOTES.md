@@ -18,12 +18,9 @@ None.
 7. What `--rules` prints, given back as a plant's file, gives the same reports.
 
 ## Other rules
-- The working units are °C, minutes, °C/min, rpm and percent of the batch.
 - A limit itself is allowed, and "above" means strictly above.
-- A ramp rate is how fast the kiln moves to that segment's soak temperature, whether it heats or
-  cools, so it's always positive. A soak's interlock limits only its own segment's ramp.
-- Additives belong to the whole batch, so a fast speed in any stage forbids them. Forbidden means 0 %.
-  An interlock between two additives is checked once, and names no segment or stage.
+- A ramp rate is positive even for cooling. A soak's interlock limits only its own segment's ramp.
+- Forbidden means 0 %. An interlock between two additives is checked once, and names no segment or stage.
 - An additive that isn't used has to be stored as 0 %. A blank one is missing.
 - For a missing field, `--all` also lists each later rule that needs the field.
 - An infinity or a NaN breaks its field's range, and each interlock that reads it.
@@ -34,18 +31,15 @@ None.
   isn't an export, including a symbolic link, is reported as unreadable. So is a named folder that has
   no files. An empty subfolder is passed over.
 - A pipe that's named on the command line is read, even if that means waiting for good.
-- Each file's result is printed as soon as it's known, so a run that's killed leaves the results so
-  far. Only the exit code says that a report is whole.
+- A run that's killed leaves the results so far, so only the exit code says that a report is whole.
 - No two names are printed alike. A byte that isn't UTF-8 is shown as in `\x{e4}`, a control
   character as in `\x0a`, and a backslash before an x as `\x5c`.
 - Giving `--plant` or `--amend` twice is refused, with exit code 2, so that neither file is passed over.
-- A plant's file is refused if its listing, with rules 1 to 8, would be over 1,000,000 bytes.
 - An amendment that has an unlike rule, and would list as too large, is refused for the unlike rule.
 - In a plant's file, a limit needs a digit on each side of its point, so `.5` and `5.` are refused. Its
   maximum of 65504 is in the unit that it's written in.
 - A good number that runs straight into a unit of its field, as in `1200°C`, is told that it needs a
   space and then a unit. One that runs into anything else is told that it's a bad number.
 - A limit or a plant's rule number may have leading zeros, and is printed with them.
-- A comment takes a whole line, and has to be UTF-8 too. A line that isn't UTF-8 is told so, even if it
-  also holds another kind of line break.
+- A line that isn't UTF-8 is told so, even if it's a comment or also holds another kind of line break.
 - If a field has several ranges, each of them applies.
